@@ -20,3 +20,33 @@ pub fn covariance(rows: [List<F64>]) -> List<List<F64>> {
     total(rows.map(row => (row[i] - center[i]) * (row[j] - center[j]))) / F64(rows.size - 1)
   }))
 }
+
+// Returns the determinant and the inverse of a covariance, by Gauss-Jordan elimination.
+fn eliminate(square: [List<F64>]) -> (F64, List<List<F64>>) {
+  size = square.size
+  var rows = List.filled_by(size, i => square[i] + List.filled_by(size, j => F64(Int(i == j))))
+  var product = 1.0
+  for i in 0..size {
+    pivot = rows[i][i]
+    product *= pivot
+    rows[i] = rows[i].map(entry => entry / pivot)
+    for other in 0..size {
+      if other == i { continue }
+      rows[other] = List.filled_by(2 * size, j => rows[other][j] - rows[other][i] * rows[i][j])
+    }
+  }
+
+  (product, rows.map(row => copy row[size..]))
+}
+
+pub fn log_determinant(rows: [List<F64>]) -> F64 { eliminate(covariance(rows)).0.ln() }
+
+// Returns each column's term of a squared Mahalanobis distance.
+pub fn distance_terms(row: [F64], center: [F64], spread: [List<F64>]) -> List<F64> {
+  (_, inverse) = eliminate(spread)
+  List.filled_by(row.size, i => {
+    total(
+      List.filled_by(row.size, j => (row[i] - center[i]) * inverse[i][j] * (row[j] - center[j]))
+    )
+  })
+}

@@ -11,3 +11,8 @@ pub fn correlated(seed: Int, row_count: Size, width: Size, correlation: F64) -> 
 }
 
 pub fn first_rows(count: Size) -> List<Int> { List.filled_by(count, row => Int(row)) }
+
+// Returns rows of three unrelated columns, and a fourth that is 2 * first - 3 * third + 5.
+pub fn on_a_plane(seed: Int, row_count: Size) -> List<List<F64>> {
+  correlated(seed, row_count, 3, 0.0).map(row => row + [2.0 * row[0] - 3.0 * row[2] + 5.0])
+}

@@ -1,0 +1,198 @@
+// The shape of a core: the planes that it lies in, if any, and its spread within them.
+import math
+import ./matrix { Matrix, add_scaled, block_size }
+import ./moments { Moments }
+import ./plane { Plane }
+
+// Values are trusted to 14 digits, which allows for some arithmetic and a trip through a CSV file.
+const precision = 1e-14
+
+// A row has to miss a plane by this many times the rounding that a flat core may have. Otherwise a
+// core that was only just flat would put many good rows off its plane.
+const plane_margin = 16.0
+
+// Everything here is in the units of `moments`.
+pub type Shape {
+  pub readonly moments: Moments,
+  // The columns that earlier columns don't determine. Each of the others has a constraint.
+  pub readonly free_columns: List<Int> = [],
+  constraints: List<Constraint> = [],
+  // The rows of the Cholesky factor of the free columns' covariance, each up to its diagonal.
+  factor: List<List<F64>> = [],
+}
+
+// A plane through the mean. Its normal is 1 at `column`, and otherwise 0 outside the free columns.
+type Constraint { column: Int, normal: List<F64>, rounding: F64, tolerance: F64 }
+
+pub fn Shape.new(table: Matrix, rows: [Int]) -> Shape {
+  var shape = Shape { moments: Moments(table, rows) }, basis = List<List<F64>>()
+  rounding = List.filled_by(table.columns.size, j => rounding_of(shape.moments, j, rows.size))
+  for column in 0..table.columns.size {
+    (along, across) = split_by_basis(shape.moments.root[column], basis)
+    thickness = matrix.length(across)
+    normal = shape.normal_for(column, along)
+    least_thickness = math.sum_of_pairs(normal, rounding, (weight, error) => weight.abs() * error)
+    if thickness > least_thickness {
+      shape.free_columns.push(column)
+      shape.factor.push(along + [thickness])
+      basis.push(across.map(entry => entry / thickness))
+    } else {
+      constraint = shape.constraint_for(column, normal, least_thickness)
+      shape.constraints.push(constraint)
+    }
+  }
+
+  if shape.is_flat() { shape.widen_tolerances(table, rows) }
+  shape
+}
+
+pub fn Shape.is_flat(self) -> Bool { not @constraints.is_empty() }
+
+// Returns the equations of the planes, in the table's own units.
+pub fn Shape.planes(self) -> List<Plane> {
+  units = @moments.units
+  @constraints.map(constraint => {
+    unit = units[constraint.column]
+    constant = math.dot(constraint.normal, @moments.mean)
+    Plane {
+      column: constraint.column,
+      coefficients: List.filled_by(units.size, j => constraint.normal[j] * unit / units[j]),
+      constant: if constant.abs() <= constraint.rounding { 0.0 } else { constant * unit },
+      tolerance: constraint.tolerance * unit,
+    }
+  })
+}
+
+// Returns the log of the determinant of the free columns' covariance, in the table's own units.
+pub fn Shape.log_volume(self) -> F64 {
+  var total = 0.0
+  for k, column in @free_columns { total += @factor[k][k].ln() + @moments.units[column].ln() }
+  2.0 * total
+}
+
+// Returns each row's squared Mahalanobis distance, which is infinite for a row that's off a plane.
+pub fn Shape.squared_distances(self, table: Matrix) -> List<F64> {
+  var distances = List.filled(table.row_count, 0.0)
+  for first in 0..table.row_count by block_size {
+    rows = List.filled_by(min(block_size, table.row_count - first), i => first + i)
+    @measure_block(@moments.deviations(table, rows), edit distances[first..first + rows.size])
+  }
+
+  distances
+}
+
+simd fn Shape.measure_block(self, take block: List<List<F64>>, edit distances: [F64]) {
+  for constraint in @constraints {
+    for i, is_on_plane in constraint.holds(block) {
+      if not is_on_plane { distances[i] = F64.infinity() }
+    }
+  }
+
+  @whiten(edit block)
+  for column in @free_columns {
+    for i, value in block[column] { distances[i] += value * value }
+  }
+
+  // The values are finite, so a NaN comes from a row so far out that its terms overflowed.
+  for edit distance in distances {
+    if distance.is_nan() { distance = F64.infinity() }
+  }
+}
+
+// Turns the free columns' deviations into ones that are uncorrelated and have variance 1.
+simd fn Shape.whiten(self, edit block: [List<F64>]) {
+  for k, column in @free_columns {
+    var values = replace(edit block[column], [])
+    for i in 0..k {
+      add_scaled(edit values, -@factor[k][i], block[@free_columns[i]])
+    }
+
+    thickness = @factor[k][k]
+    for edit value in values { value /= thickness }
+    block[column] = values
+  }
+}
+
+// Solves a system whose matrix is the factor's transpose. The answer has an entry for every column,
+// which is 0 unless that column is free.
+fn Shape.solve_transposed(self, take known: List<F64>) -> List<F64> {
+  var solution = List.filled(@moments.units.size, 0.0)
+  for k, column in reverse @free_columns {
+    solution[column] = known[k] / @factor[k][k]
+    add_scaled(edit known[..k], -solution[column], @factor[k][..k])
+  }
+
+  solution
+}
+
+// Returns the normal of the plane that best predicts a column from the free columns before it.
+fn Shape.normal_for(self, column: Int, along: [F64]) -> List<F64> {
+  var normal = @solve_transposed(along.map(amount => -amount))
+  normal[column] = 1.0
+  normal
+}
+
+// Leaves out each term that's under the rounding, so that the equation has no unrelated columns.
+fn Shape.constraint_for(self, column: Int, take normal: List<F64>, rounding: F64) -> Constraint {
+  for other in 0..column {
+    if normal[other].abs() * @moments.spread(other) <= rounding { normal[other] = 0.0 }
+  }
+
+  Constraint { column, normal, rounding, tolerance: plane_margin * rounding }
+}
+
+// Flatness is judged on average, so one row of a large core may miss by more than the margin.
+fn Shape.widen_tolerances(edit self, table: Matrix, core: [Int]) {
+  for rows in core.chunks(block_size) {
+    block = @moments.deviations(table, rows)
+    for edit constraint in @constraints {
+      (gaps, _) = constraint.gaps(block)
+      for gap in gaps {
+        // The extra is for a constant that's shown as 0, and for the caller's own arithmetic.
+        constraint.tolerance = max(constraint.tolerance, gap.abs() + 2.0 * constraint.rounding)
+      }
+    }
+  }
+}
+
+// Returns how far each row of a block is from the plane, and the total size of that sum's terms.
+simd fn Constraint.gaps(self, block: [List<F64>]) -> (List<F64>, List<F64>) {
+  var gaps = List.filled(block[0].size, 0.0), sizes = List.filled(block[0].size, 0.0)
+  for column, weight in @normal {
+    if weight == 0.0 { continue }
+    add_scaled(edit gaps, weight, block[column])
+    for i, deviation in block[column] { sizes[i] += (weight * deviation).abs() }
+  }
+
+  (gaps, sizes)
+}
+
+// Says which rows of a block are on the plane. One that's far along it is allowed more rounding.
+fn Constraint.holds(self, block: [List<F64>]) -> List<Bool> {
+  (gaps, sizes) = @gaps(block)
+
+  // With the allowance on the left, a row that overflowed gives a NaN, and so is off the plane.
+  List.filled_by(gaps.size, i => gaps[i].abs() - plane_margin * precision * sizes[i] <= @tolerance)
+}
+
+// Returns the typical error in a column: that of its values, and that of summing over the rows.
+fn rounding_of(moments: Moments, column: Int, row_count: Size) -> F64 {
+  spread = moments.spread(column)
+  precision * moments.mean[column].hypot(spread) + F64.epsilon() * F64(row_count).sqrt() * spread
+}
+
+// Returns a vector's coordinates along an orthonormal basis, and the part of it that's left over.
+fn split_by_basis(take vector: List<F64>, basis: [List<F64>]) -> (List<F64>, List<F64>) {
+  var along = List.filled(basis.size, 0.0)
+
+  // When little is left over, one pass doesn't leave it at right angles to the basis.
+  for _ in 0..2 {
+    for k, direction in basis {
+      amount = math.dot(direction, vector)
+      along[k] += amount
+      add_scaled(edit vector, -amount, direction)
+    }
+  }
+
+  (along, vector)
+}
