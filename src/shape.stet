@@ -63,8 +63,25 @@ pub fn Shape.planes(self) -> List<Plane> {
   })
 }
 
+// Returns the log of the covariance's determinant, which is minus infinity for a flat core.
+pub fn Shape.log_determinant(self) -> F64 {
+  if @is_flat() { -F64.infinity() } else { @log_volume() }
+}
+
+// Flat cores all have a determinant of 0, so more planes win, and then less spread within them.
+// Volumes over different columns aren't compared, since the answer would depend on their units.
+pub fn Shape.is_tighter_than(self, other: Shape) -> Bool {
+  claim if result { not @log_determinant() > other.log_determinant() }
+
+  if @constraints.size != other.constraints.size {
+    return @constraints.size > other.constraints.size
+  }
+
+  @free_columns == other.free_columns and @log_volume() < other.log_volume()
+}
+
 // Returns the log of the determinant of the free columns' covariance, in the table's own units.
-pub fn Shape.log_volume(self) -> F64 {
+fn Shape.log_volume(self) -> F64 {
   var total = 0.0
   for k, column in @free_columns { total += @factor[k][k].ln() + @moments.units[column].ln() }
   2.0 * total
@@ -72,6 +89,8 @@ pub fn Shape.log_volume(self) -> F64 {
 
 // Returns each row's squared Mahalanobis distance, which is infinite for a row that's off a plane.
 pub fn Shape.squared_distances(self, table: Matrix) -> List<F64> {
+  claim result.size == table.row_count
+
   var distances = List.filled(table.row_count, 0.0)
   for first in 0..table.row_count by block_size {
     rows = List.filled_by(min(block_size, table.row_count - first), i => first + i)

@@ -1,0 +1,36 @@
+import ./plain
+import ./samples
+
+fn by_position(row_count: Size) -> List<F64> { List.filled_by(row_count, row => F64(row)) }
+
+// Refinement drops a step that doesn't help, which would hide a bad one. This takes every step.
+test "no step increases the textbook determinant beyond rounding" (seed: u16) {
+  rows = samples.correlated(seed, 30, Int(seed) % 4 + 1, 0.6)
+  table = Matrix.of_rows(rows)
+  var kept = samples.first_rows(18)
+  for _ in 0..6 {
+    before = plain.log_determinant(kept.map(row => rows[row]))
+    kept = core.nearest(Shape(table, kept).squared_distances(table), 18)
+    expect plain.log_determinant(kept.map(row => rows[row])) <= before + 1e-10
+  }
+}
+
+test "it ends at a core of its own nearest rows, and its history is true" (seed: u16) {
+  rows = samples.correlated(seed, 30, 3, 0.6)
+  refined = refine(Matrix.of_rows(rows), by_position(30), 18)
+  history = refined.log_determinants
+  reached = plain.log_determinant(refined.rows.map(row => rows[row]))
+  expect core.nearest(refined.squared_distances, 18) == refined.rows
+  expect history[0].is_near(plain.log_determinant(rows[..18]), 1e-10)
+  expect history[history.size - 1].is_near(reached, 1e-10)
+}
+
+test "it sheds the rows that are off a plane, and then tightens within it" {
+  var rows = samples.on_a_plane(1, 60)
+  for row in 0..3 { rows[row][3] += 0.01 * F64(row + 1) }
+  refined = refine(Matrix.of_rows(rows), by_position(60), 40)
+  expect refined.log_determinants[0].is_finite()
+  expect refined.log_determinants.count(each => each == -F64.infinity()) > 1
+  expect core.nearest(refined.squared_distances, 40) == refined.rows
+  expect refined.rows[0] >= 3
+}
