@@ -1,5 +1,6 @@
 // The principal axes of a scatter matrix.
 import math
+import ./matrix
 
 // The rotations settle in about ten sweeps, but a singular matrix can keep turning on its rounding.
 // The axes are at right angles whenever they stop.
@@ -9,7 +10,7 @@ const max_sweeps = 30
 // Jacobi method, which rotates pairs of columns until all of them are at right angles.
 pub fn axes(take columns: List<List<F64>>) -> List<List<F64>> {
   size = columns.size
-  var found = List.filled_by(size, i => List.filled_by(size, j => if i == j { 1.0 } else { 0.0 }))
+  var found = matrix.identity(size)
   for _ in 0..max_sweeps {
     var is_settled = true
     for i in 0..size {

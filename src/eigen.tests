@@ -1,4 +1,3 @@
-import ./matrix
 import ./plain
 import ./samples
 

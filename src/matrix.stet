@@ -19,6 +19,10 @@ pub fn Matrix.of_rows(rows: [List<F64>]) -> Matrix {
 
 pub fn Matrix.row(self, row: Int) -> List<F64> { @columns.map(column => column[row]) }
 
+pub fn identity(size: Size) -> List<List<F64>> {
+  List.filled_by(size, i => List.filled_by(size, j => if i == j { 1.0 } else { 0.0 }))
+}
+
 // Adds `factor` times `source` to `target`.
 pub simd fn add_scaled(edit target: [F64], factor: F64, source: [F64]) {
   require target.size == source.size

@@ -34,3 +34,11 @@ test "it sheds the rows that are off a plane, and then tightens within it" {
   expect core.nearest(refined.squared_distances, 40) == refined.rows
   expect refined.rows[0] >= 3
 }
+
+test "the answer is at least as tight as each start's" (seed: u16) {
+  table = Matrix.of_rows(samples.correlated(seed, 30, 3, 0.6))
+  best = tightest(table, 18).shape.log_determinant()
+  for start in Start.all {
+    expect best <= refine(table, start.guess(starts.standardize(table)), 18).shape.log_determinant()
+  }
+}

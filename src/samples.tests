@@ -16,3 +16,16 @@ pub fn first_rows(count: Size) -> List<Int> { List.filled_by(count, row => Int(r
 pub fn on_a_plane(seed: Int, row_count: Size) -> List<List<F64>> {
   correlated(seed, row_count, 3, 0.0).map(row => row + [2.0 * row[0] - 3.0 * row[2] + 5.0])
 }
+
+// Returns rows whose columns rise and fall together, but for a tight clump at the front. Its values
+// are alternately high and low by about one standard deviation, so each is ordinary.
+pub fn with_clump(seed: Int, row_count: Size, width: Size, clump_size: Size) -> List<List<F64>> {
+  var rows = correlated(seed, row_count, width, 0.97)
+  for edit row in rows[..clump_size] {
+    for j, edit value in row {
+      value = 0.2 * value + (if j % 2 == 0 { 1.0 } else { -1.0 })
+    }
+  }
+
+  rows
+}
