@@ -1,0 +1,26 @@
+test "the inner half of a two-column normal has 1 - ln 2 of its variance" {
+  half = Calibration { row_count: 100, core_size: 50, dimensions: 2 }
+  expect (1.0 / half.inflation()).is_near(1.0 - F64(2).ln(), 1e-12)
+}
+
+test "a long table gets the chi-squared cutoff" {
+  long = Calibration {
+    row_count: 1_000_000,
+    core_size: each(510_000, 999_999, 1_000_000),
+    dimensions: 10,
+  }
+
+  expect long.cutoff(0.025).powi(2).is_near(20.483, 0.005)
+}
+
+test "the cutoff is finite and falls as the rate rises, down to the smallest tables" {
+  for row_count in 2..10 {
+    for core_size in row_count / 2 + 1..=row_count {
+      for dimensions in 1..core_size {
+        small = Calibration { row_count, core_size, dimensions }
+        expect 0.0 < small.cutoff(0.1) < small.cutoff(0.01) < F64.infinity()
+        expect small.inflation() >= 1.0
+      }
+    }
+  }
+}
