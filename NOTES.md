@@ -12,4 +12,4 @@
 3. A row is flagged exactly when its distance passes the cutoff.
 4. A core that lies flat in a plane is reported with that plane's equation, and every core row satisfies it.
 5. The center, the covariance and the distances all describe the core that is reported.
-6. Wild rows within the bad share can't drag the center away, however large their values are.
+6. Wild rows within the bad share can't drag the center away just by being large, as long as the core is bigger than their number plus that of the columns.
