@@ -55,6 +55,11 @@ pub type Problem =
   | not_finite(Cell)
   // A core needs more rows than columns, since fewer lie in a plane whatever their values.
   | too_few_rows
+  // Some core rows are so large that the others are lost in their rounding, and the core only looks
+  // flat. That happens when fill values such as 1e37 outnumber the bad share.
+  | swamped
+  // An F64 can't hold the core's covariance or a plane's equation.
+  | out_of_range
 
 Problem is Shown {
   fn text(self) -> Text {
@@ -66,6 +71,8 @@ Problem is Shown {
       :uneven_row(row) => "row {row} has a different number of values from row 0"
       :not_finite(cell) => "the value in row {cell.row}, column {cell.column} isn't finite"
       :too_few_rows => "the core needs more rows than there are columns"
+      :swamped => "some core rows are so large that they swamp the rest, so raise the bad share"
+      :out_of_range => "the core's spread is too large or small for an F64, so rescale the columns"
     }
   }
 }
@@ -102,7 +109,7 @@ pub fn find(rows: [List<F64>], bad_share: F64, cutoff: Cutoff = :false_alarm_rat
   inflation = calibration.inflation()
   distances = best.squared_distances.map(square => (square / inflation).sqrt())
   limit = cutoff.as_distance(calibration)
-  Report {
+  report = Report {
     core: best.rows,
     center: best.shape.moments.center(),
     covariance: best.shape.moments.covariance(inflation),
@@ -112,6 +119,16 @@ pub fn find(rows: [List<F64>], bad_share: F64, cutoff: Cutoff = :false_alarm_rat
     cutoff: limit,
     log_determinants: best.log_determinants,
   }
+
+  if not report.is_in_range(best.shape.free_columns) { fail :out_of_range }
+  if report.planes.any(each => plane.is_swamped(each, table, report.core)) { fail :swamped }
+  report
+}
+
+fn Report.is_in_range(self, free_columns: [Int]) -> Bool {
+  @covariance.all(entries => entries.all(entry => entry.is_finite()))
+    and free_columns.all(column => @covariance[column][column] >= F64.smallest_normal())
+    and @planes.all(each => plane.is_finite(each))
 }
 
 fn checked_table(rows: [List<F64>]) -> Matrix fails Problem {

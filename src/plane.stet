@@ -1,4 +1,6 @@
 // The equation of a plane that a core lies in.
+import ./matrix { Matrix }
+import ./robust
 
 // Says that the sum of `coefficients[j] * row[j]` is `constant`.
 pub data Plane {
@@ -46,4 +48,22 @@ fn rounded(size: F64) -> F64 {
   extra = max("{digits}".size - 12, 0)
   step = Int(10).pow(extra)
   F64.from_decimal((digits + step / 2) / step, exponent + extra)
+}
+
+pub fn is_finite(plane: Plane) -> Bool {
+  plane.constant.is_finite() and plane.coefficients.all(coefficient => coefficient.is_finite())
+}
+
+// Whether the tolerance is so wide that the equation says nothing about a typical core row.
+pub fn is_swamped(plane: Plane, table: Matrix, core: [Int]) -> Bool {
+  var typical_terms = 0.0
+  for j, column in table.columns {
+    if plane.coefficients[j] == 0.0 { continue }
+    sizes = core.map(row => column[row].abs()).filter(size => size > 0.0)
+    if not sizes.is_empty() {
+      typical_terms += plane.coefficients[j].abs() * robust.median(sizes)
+    }
+  }
+
+  plane.tolerance > 0.1 * typical_terms
 }
