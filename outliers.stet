@@ -8,11 +8,14 @@
 pub module
 
 import ./src/calibration { Calibration }
+import ./src/contributions
 import ./src/core
 import ./src/matrix { Matrix }
 import ./src/plane
 import ./src/refine
+import ./src/shape { Shape }
 
+pub type Contribution = contributions.Contribution
 pub type Plane = plane.Plane
 
 // Says how far out a row has to be to be flagged.
@@ -41,7 +44,12 @@ pub data Report {
   log_determinants: List<F64>,
 }
 
-pub data Outlier { row: Int, distance: F64 }
+pub data Outlier {
+  row: Int,
+  distance: F64,
+  // The columns that contribute to the distance, largest share first. The shares add up to 1.
+  contributions: List<Contribution>,
+}
 
 pub data Cell { row: Int, column: Int }
 
@@ -114,7 +122,7 @@ pub fn find(rows: [List<F64>], bad_share: F64, cutoff: Cutoff = :false_alarm_rat
     center: best.shape.moments.center(),
     covariance: best.shape.moments.covariance(inflation),
     planes: best.shape.planes(),
-    outliers: flag(distances, limit),
+    outliers: flag(distances, limit, table, best.shape),
     distances,
     cutoff: limit,
     log_determinants: best.log_determinants,
@@ -165,14 +173,16 @@ fn Cutoff.as_distance(self, calibration: Calibration) -> F64 fails Problem {
   distance
 }
 
-fn flag(distances: [F64], cutoff: F64) -> List<Outlier> {
+fn flag(distances: [F64], cutoff: F64, table: Matrix, shape: Shape) -> List<Outlier> {
   claim are_flagged_exactly(result, distances, cutoff)
 
   var flagged = List<Outlier>()
   for row, distance in distances {
     invariant are_flagged_exactly(flagged, distances[..row], cutoff)
 
-    if distance > cutoff { flagged.push(Outlier { row, distance }) }
+    if distance > cutoff {
+      flagged.push(Outlier { row, distance, contributions: contributions.of(shape, table, row) })
+    }
   }
 
   flagged

@@ -100,6 +100,21 @@ pub fn Shape.squared_distances(self, table: Matrix) -> List<F64> {
   distances
 }
 
+// Returns the normals of the planes that a row is off, given its deviations from the mean.
+pub fn Shape.broken_normals(self, deviations: [F64]) -> List<List<F64>> {
+  block = as_block(deviations)
+  @constraints.filter(constraint => not constraint.holds(block)[0]).map(broken => broken.normal)
+}
+
+// Multiplies a row's deviations by the inverse of the free columns' covariance.
+pub fn Shape.apply_inverse(self, deviations: [F64]) -> List<F64> {
+  var block = as_block(deviations)
+  @whiten(edit block)
+  @solve_transposed(@free_columns.map(column => block[column][0]))
+}
+
+fn as_block(row: [F64]) -> List<List<F64>> { row.map(value => List.filled(1, value)) }
+
 simd fn Shape.measure_block(self, take block: List<List<F64>>, edit distances: [F64]) {
   for constraint in @constraints {
     for i, is_on_plane in constraint.holds(block) {

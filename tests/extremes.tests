@@ -1,6 +1,7 @@
 // Values at the ends of what an F64 can hold.
 import outliers { find }
 import random
+import ../src/plain
 import ../src/samples
 
 test "fill values that outnumber the bad share are refused, and not taken for a plane" {
@@ -34,4 +35,7 @@ test "any mix of awkward values gets a sound report or a refusal" (seed: u32) {
   expect report.distances.all(distance => distance >= 0.0)
   expect report.core.all(row => report.distances[row].is_finite())
   expect report.log_determinants.all(value => value < F64.infinity())
+  for outlier in report.outliers {
+    expect plain.total(outlier.contributions.map(each => each.share)).is_near(1.0, 1e-12)
+  }
 }
