@@ -1,9 +1,15 @@
 // Tightens a core by the concentration steps of Rousseeuw and Van Driessen (1999).
+import math
 import parallel
 import ./core { is_core }
 import ./matrix { Matrix }
 import ./shape { Shape }
 import ./starts { Start }
+
+// Two cores of clean rows find each other about equally far. In simulations they seldom reached
+// this ratio, and only with under three rows to a column, while a hidden clump typically gave 2
+// to 8.
+const clump_ratio = 1.5
 
 pub data Refined {
   rows: List<Int>,
@@ -13,19 +19,37 @@ pub data Refined {
   log_determinants: List<F64>,
 }
 
-// Refines a core from each start, and returns the tightest. The earlier start wins a tie.
+// Refines a core from each start, and returns the tightest, passing over any that hides a clump.
+// The earlier start wins a tie.
 pub fn tightest(table: Matrix, count: Size) -> Refined {
   claim result.is_sound(count, table.row_count)
 
   scores = starts.standardize(table)
   var candidates = parallel.map(Start.all, start => refine(table, start.guess(scores), count))
+  hides_clump = candidates.map(candidate => candidates.any(rival => rival.exposes(candidate)))
   var best = 0
   for i, candidate in candidates {
-    if candidate.shape.is_tighter_than(candidates[best].shape) { best = i }
+    is_better = if hides_clump[i] == hides_clump[best] {
+      candidate.shape.is_tighter_than(candidates[best].shape)
+    } else {
+      hides_clump[best]
+    }
+
+    if is_better { best = i }
   }
 
   candidates.swap_remove(best)
 }
+
+// Taking in a tight clump stretches a core in one direction and shrinks it in all the others, so
+// with many columns that core has the least determinant. What gives it away is that a clean core
+// finds its rows far off, while it finds the clean core's rows near.
+fn Refined.exposes(self, other: Refined) -> Bool {
+  @shape.free_columns == other.shape.free_columns
+    and @total_for(other.rows) > clump_ratio * other.total_for(@rows)
+}
+
+fn Refined.total_for(self, rows: [Int]) -> F64 { math.sum_of(rows, row => @squared_distances[row]) }
 
 // Starts with the `count` rows that are nearest by a guess at their distances. Then it refits and
 // keeps the nearest rows again, for as long as that tightens the core. No core can come up twice,

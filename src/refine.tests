@@ -35,10 +35,17 @@ test "it sheds the rows that are off a plane, and then tightens within it" {
   expect refined.rows[0] >= 3
 }
 
-test "the answer is at least as tight as each start's" (seed: u16) {
+test "on clean rows, the answer is at least as tight as each start's" (seed: u16) {
   table = Matrix.of_rows(samples.correlated(seed, 30, 3, 0.6))
   best = tightest(table, 18).shape.log_determinant()
   for start in Start.all {
     expect best <= refine(table, start.guess(starts.standardize(table)), 18).shape.log_determinant()
   }
+}
+
+test "a tight clump in many columns is left out, though it would lower the determinant" {
+  table = Matrix.of_rows(samples.with_clump(each(0..4), 200, 20, 40))
+  best = tightest(table, 150)
+  expect best.rows[0] >= 40
+  expect refine(table, by_position(200), 150).shape.is_tighter_than(best.shape)
 }
