@@ -1,0 +1,37 @@
+// Runs long and wide tables, whose rounding and running time small tests don't show.
+import outliers
+import random
+
+// The first tenth of the rows are a clump. The last column is the sum of the first two, plus 3.
+fn make_rows(row_count: Size, width: Size) -> List<List<F64>> {
+  var rng = random.new(1)
+  List.filled_by(row_count, row => {
+    common = rng.normal()
+    var values = List.filled_by(width - 1, _ => common + 0.2 * rng.normal())
+    if row < row_count / 10 {
+      for j, edit value in values { value = 0.2 * value + F64(1 - 2 * (j % 2)) }
+    }
+
+    values + [values[0] + values[1] + 3.0]
+  })
+}
+
+fn is_right(row_count: Size, width: Size) -> Bool {
+  rows = make_rows(row_count, width)
+  started = Clock.monotonic()
+  report = outliers.find(rows, 0.25)
+  elapsed = Clock.monotonic() - started
+
+  names = List.filled_by(width, column => "x{column}")
+  caught = report.outliers.count(outlier => outlier.row < row_count / 10)
+  false_alarms = report.outliers.size - caught
+  Console.print("{row_count} by {width} in {elapsed}: {caught} caught, {false_alarms} false alarms")
+  caught == row_count / 10
+    and false_alarms <= row_count / 40
+    and report.planes is [plane]
+    and plane.equation(names) == "x{width - 1} = x0 + x1 + 3"
+}
+
+fn main() -> u8 {
+  if is_right(100_000, 6) and is_right(2000, 60) { 0 } else { 1 }
+}
