@@ -8,6 +8,11 @@ pub fn size(row_count: Size, bad_share: F64) -> Size {
   claim result <= row_count
   claim row_count == 0 or 2 * result > row_count
 
+  // No more than the share is set aside, and one more row would pass it or leave no majority.
+  claim result == row_count or F64(row_count - result) / F64(row_count) <= bad_share
+  claim 2 * (result - 1) <= row_count
+    or not F64(row_count - result + 1) / F64(row_count) <= bad_share
+
   // This compares quotients, since a product can fall just short: 0.29 * 100.0 is under 29.
   var bad = 0
   while 2 * (bad + 1) < row_count and F64(bad + 1) / F64(row_count) <= bad_share { bad += 1 }
