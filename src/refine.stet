@@ -6,9 +6,8 @@ import ./matrix { Matrix }
 import ./shape { Shape }
 import ./starts { Start }
 
-// Two cores of clean rows find each other about equally far. In simulations they seldom reached
-// this ratio, and only with under three rows to a column, while a hidden clump typically gave 2
-// to 8.
+// Two cores of clean rows find each other about equally far. In simulations they reached this ratio
+// only now and then, in short tables, while a hidden clump typically gave 2 to 8.
 const clump_ratio = 1.5
 
 pub data Refined {
