@@ -39,3 +39,24 @@ test "any mix of awkward values gets a sound report or a refusal" (seed: u32) {
     expect plain.total(outlier.contributions.map(each => each.share)).is_near(1.0, 1e-12)
   }
 }
+
+test "no wild row within the bad share gets into the core, wherever its wild values are" (
+  seed: u32,
+) {
+  var rng = random.new(seed)
+  (width, wild_count) = (1 + rng.below(5), 1 + rng.below(12))
+  var rows = samples.correlated(seed, 30, width, 0.7), wild_row = List<F64>()
+  for edit row in rows[..wild_count] {
+    // Most are copies of the one before, since a clump is the hardest case.
+    if wild_row.is_empty() or rng.chance(0.2) {
+      wild =
+        F64(10).powi(6 + rng.below(if rng.chance(0.5) { 20 } else { 300 })).copysign(rng.normal())
+      wild_row = row.map(value => if rng.chance(0.5) { wild } else { value })
+      wild_row[rng.below(width)] = wild
+    }
+
+    row = copy wild_row
+  }
+
+  expect find(rows, 0.4).core[0] >= wild_count
+}
