@@ -14,3 +14,13 @@
 4. A core that lies flat in a plane is reported with that plane's equation, and every core row satisfies it.
 5. The center, the covariance and the distances all describe the core that is reported.
 6. Wild rows within the bad share can't drag the center away just by being large, as long as the core is bigger than their number plus that of the columns.
+
+## Other rules
+- When rows tie for the last place in the core, the earlier ones get it. Row order can also matter above 2,000 rows, where one start uses a sample.
+- The center and covariance come from the core alone, with no later refit to the unflagged rows.
+- The covariance is scaled as if the rows outside the core were a normal distribution's tails. The more of them are really bad, the wider it errs, and the fewer the false alarms.
+- The cutoff for a rate allows for the table's size, so it's above the chi-squared one in a short table. At 2.5%, simulated clean tables of 10 to 2,000 rows and 1 to 50 columns had 0.7% to 3% flagged, but 11% with a core of 55 rows in 50 columns.
+- A core row is flagged like any other if it's past the cutoff.
+- A core is flat when an equation holds to about 14 digits of its terms. Values that were rounded more than that make a thin core, with finite distances and no plane.
+- Each plane gives one column in terms of earlier ones. That column gets no share of the distance of a row that's on the plane.
+- A column's share is the size of its term in the squared distance, over the total size of the terms. For a row that's off some planes, the terms are those of their equations, and each plane counts equally. A column with no share isn't listed.
