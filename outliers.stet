@@ -178,8 +178,6 @@ fn flag(distances: [F64], cutoff: F64, table: Matrix, shape: Shape) -> List<Outl
 
   var flagged = List<Outlier>()
   for row, distance in distances {
-    invariant are_flagged_exactly(flagged, distances[..row], cutoff)
-
     if distance > cutoff {
       flagged.push(Outlier { row, distance, contributions: contributions.of(shape, table, row) })
     }

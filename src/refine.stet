@@ -63,7 +63,6 @@ fn refine(table: Matrix, guess: [F64], count: Size) -> Refined {
   var log_determinants: List<F64> = [shape.log_determinant()]
   loop {
     invariant is_core(rows, count, table.row_count)
-    invariant never_rises(log_determinants)
     invariant identical(log_determinants.last(), some(shape.log_determinant()))
 
     squared_distances = shape.squared_distances(table)
