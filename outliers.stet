@@ -7,6 +7,7 @@
 
 pub module
 
+import math
 import ./src/calibration { Calibration }
 import ./src/contributions
 import ./src/core
@@ -100,6 +101,13 @@ pub fn find(rows: [List<F64>], bad_share: F64, cutoff: Cutoff = :false_alarm_rat
   }
 
   claim if succeeds and cutoff is :distance(given) { result.cutoff == given }
+  claim if succeeds {
+    every each in result.planes {
+      every row in result.core {
+        (math.dot(each.coefficients, rows[row]) - each.constant).abs() <= each.tolerance
+      }
+    }
+  }
 
   if not (0.0 <= bad_share < 0.5) { fail :invalid_bad_share }
   if not cutoff.is_valid() { fail :invalid_cutoff }
@@ -130,7 +138,14 @@ pub fn find(rows: [List<F64>], bad_share: F64, cutoff: Cutoff = :false_alarm_rat
 
   if not report.is_in_range(best.shape.free_columns) { fail :out_of_range }
   if report.planes.any(each => plane.is_swamped(each, table, report.core)) { fail :swamped }
+
+  // A coefficient can underflow on its way to the table's units, which leaves a false equation.
+  if not report.is_core_on_planes(rows) { fail :out_of_range }
   report
+}
+
+fn Report.is_core_on_planes(self, rows: [List<F64>]) -> Bool {
+  @planes.all(each => @core.all(row => plane.is_satisfied(each, rows[row])))
 }
 
 fn Report.is_in_range(self, free_columns: [Int]) -> Bool {

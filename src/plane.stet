@@ -1,4 +1,5 @@
 // The equation of a plane that a core lies in.
+import math
 import ./matrix { Matrix }
 import ./robust
 
@@ -52,6 +53,11 @@ fn rounded(size: F64) -> F64 {
 
 pub fn is_finite(plane: Plane) -> Bool {
   plane.constant.is_finite() and plane.coefficients.all(coefficient => coefficient.is_finite())
+}
+
+// Whether a row meets the equation as it's reported, in the table's own units.
+pub fn is_satisfied(plane: Plane, row: [F64]) -> Bool {
+  (math.dot(plane.coefficients, row) - plane.constant).abs() <= plane.tolerance
 }
 
 // Whether the tolerance is so wide that the equation says nothing about a typical core row.

@@ -17,6 +17,14 @@ test "a covariance that would overflow or vanish is refused" {
   expect find(rows, 0.2) fails :out_of_range
 }
 
+// The second column is a multiple of the first, but an F64 has few or none of the factor's digits.
+test "a plane whose coefficient would vanish is refused, and not reported with a false equation" {
+  (large, small) = each((1e100, 1e-300), (1e150, 1e-170))
+  values = samples.correlated(1, 20, 1, 0.0).flatten()
+  expect find(values.map(value => copy [value * large, value * small][..]), 0.2) fails :out_of_range
+  expect find(values.map(value => copy [value, value * small][..]), 0.2).planes.size == 1
+}
+
 const awkward = [0.0, -0.0, 5e-324, 1e-200, 0.3, 0.1 + 0.2, 1e15, -1e150, 1.7e308, -1.7e308]
 
 test "any mix of awkward values gets a sound report or a refusal" (seed: u32) {
