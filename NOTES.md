@@ -17,6 +17,7 @@
 
 ## Other rules
 - When rows tie for the last place in the core, the earlier ones get it. Row order can also matter above 2,000 rows, where one start uses a sample.
+- No start takes a wild row, which is one over 1,000 times as far from the columns' medians as a core has to reach. That holds even if it would make a flat core with some good rows.
 - The center and covariance come from the core alone, with no later refit to the unflagged rows.
 - The covariance is scaled as if the rows outside the core were a normal distribution's tails. The more of them are really bad, the wider it errs, and the fewer the false alarms.
 - The cutoff for a rate allows for the table's size, so it's above the chi-squared one in a short table. At 2.5%, simulated clean tables of 10 to 2,000 rows and 1 to 50 columns had 0.7% to 3% flagged, but 11% with a core of 55 rows in 50 columns.

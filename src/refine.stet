@@ -5,6 +5,7 @@ import ./core { is_core }
 import ./matrix { Matrix }
 import ./shape { Shape }
 import ./starts { Start }
+import ./wild
 
 // Two cores of clean rows find each other about equally far. In simulations they reached this ratio
 // only now and then, in short tables, while a hidden clump typically gave 2 to 8.
@@ -24,7 +25,9 @@ pub fn tightest(table: Matrix, count: Size) -> Refined {
   claim result.is_sound(count, table.row_count)
 
   scores = starts.standardize(table)
-  var candidates = parallel.map(Start.all, start => refine(table, start.guess(scores), count))
+  wild_rows = wild.rows(table, count)
+  var candidates =
+    parallel.map(Start.all, start => refine(table, start.guess(scores, wild_rows), count))
   hides_clump = candidates.map(candidate => candidates.any(rival => rival.exposes(candidate)))
   var best = 0
   for i, candidate in candidates {

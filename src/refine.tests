@@ -43,7 +43,9 @@ fn passes_over_tightest(seed: Int) -> Bool {
 }
 
 fn every_candidate(table: Matrix, count: Size) -> List<Refined> {
-  Start.all.map(start => refine(table, start.guess(starts.standardize(table)), count))
+  scores = starts.standardize(table)
+  wild_rows = wild.rows(table, count)
+  Start.all.map(start => refine(table, start.guess(scores, wild_rows), count))
 }
 
 test "the answer is at least as tight as each core that no other exposes" (seed: u16) {

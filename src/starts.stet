@@ -30,7 +30,7 @@ pub fn standardize(table: Matrix) -> Matrix {
 
 // Guesses each row's squared distance. Only the axes of the start's scatter are used, and the
 // center and spread along each axis come from medians.
-pub fn Start.guess(self, scores: Matrix) -> List<F64> {
+pub fn Start.guess(self, scores: Matrix, wild_rows: [Int]) -> List<F64> {
   claim result.size == scores.row_count
 
   var distances = List.filled(scores.row_count, 0.0)
@@ -40,6 +40,9 @@ pub fn Start.guess(self, scores: Matrix) -> List<F64> {
     add_squares(edit distances, robust.scores(positions))
   }
 
+  // If most rows tie along an axis, its spread is just rounding. The good rows that don't tie would
+  // then seem farther than wild ones that do.
+  for row in wild_rows { distances[row] = F64.infinity() }
   distances
 }
 

@@ -48,23 +48,56 @@ test "any mix of awkward values gets a sound report or a refusal" (seed: u32) {
   }
 }
 
-test "no wild row within the bad share gets into the core, wherever its wild values are" (
-  seed: u32,
-) {
-  var rng = random.new(seed)
-  (width, wild_count) = (1 + rng.below(5), 1 + rng.below(12))
-  var rows = samples.correlated(seed, 30, width, 0.7), wild_row = List<F64>()
-  for edit row in rows[..wild_count] {
+// Puts wild values in some columns of each row.
+fn make_wild(edit rows: [List<F64>], edit rng: random.Rng) {
+  var wild_row = List<F64>()
+  for edit row in rows {
     // Most are copies of the one before, since a clump is the hardest case.
     if wild_row.is_empty() or rng.chance(0.2) {
       wild =
         F64(10).powi(6 + rng.below(if rng.chance(0.5) { 20 } else { 300 })).copysign(rng.normal())
       wild_row = row.map(value => if rng.chance(0.5) { wild } else { value })
-      wild_row[rng.below(width)] = wild
+      wild_row[rng.below(row.size)] = wild
     }
 
     row = copy wild_row
   }
+}
 
+test "no wild row within the bad share gets into the core, wherever its wild values are" (
+  seed: u32,
+) {
+  var rng = random.new(seed)
+  (width, wild_count) = (1 + rng.below(5), 1 + rng.below(12))
+  var rows = samples.correlated(seed, 30, width, 0.7)
+  make_wild(edit rows[..wild_count], edit rng)
   expect find(rows, 0.4).core[0] >= wild_count
+}
+
+test "nor does one get in when the good rows are full of ties" (seed: u32) {
+  var rng = random.new(seed)
+  (width, levels, wild_count) = (1 + rng.below(5), 2 + rng.below(4), 1 + rng.below(12))
+  var rows = List.filled_by(30, _ => List.filled_by(width, _ => F64(rng.below(levels))))
+  make_wild(edit rows[..wild_count], edit rng)
+  expect find(rows, 0.4).core[0] >= wild_count
+}
+
+test "nor when just over half of a column is 0, but for rounding" (seed: u32) {
+  var rng = random.new(seed)
+  (noise, wild_count) = (F64(10).powi(-17 - rng.below(80)), 1 + rng.below(10))
+  var rows = samples.correlated(seed, 40, 2 + rng.below(4), 0.7)
+  for edit row in rows[..24] { row[0] *= noise }
+  make_wild(edit rows[..wild_count], edit rng)
+  expect find(rows, 0.25).core[0] >= wild_count
+}
+
+// With the seven pairs that agree, the fill values make a flat majority on the line a = b.
+test "fill values stay out of the core, though they line up with many good rows" {
+  fill = each(-9999.0, -9_999_999.0, 9.97e36)
+  firsts = [3, 4, 1, 3, 3, 1, 4, 5, 5, 2, 5, 1]
+  seconds = [3, 1, 4, 1, 1, 1, 4, 5, 3, 2, 5, 1]
+  ratings = List.filled_by(12, row => copy [F64(firsts[row]), F64(seconds[row])][..])
+  report = find(List<List<F64>>.filled(6, [fill, fill]) + ratings, 0.34)
+  expect plain.are_near(report.center, plain.mean(ratings), 1e-13)
+  expect report.outliers.map(outlier => outlier.row) == samples.first_rows(6)
 }

@@ -1,0 +1,13 @@
+test "a row is wild when it's over a thousand times as far out as a core has to reach" {
+  table = Matrix(7, [[0.0, -1.0, 1.0, -2.0, 2000.0, -2001.0, 1e50]])
+  expect rows(table, 4) == [5, 6]
+  expect rows(table, 5) == [6]
+  expect rows(table, 7).is_empty()
+}
+
+test "each column has its own scale, even one that's mostly or wholly one value" {
+  table =
+    Matrix(5, [[1e9, 2e9, 3e9, 4e9, 5e9], [0.0, 0.0, 0.0, 1e-9, 1e-3], [7.0, 7.0, 7.0, 7.0, 7.0]])
+
+  expect rows(table, 3) == [4]
+}
