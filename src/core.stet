@@ -24,6 +24,7 @@ pub fn nearest(distances: [F64], count: Size) -> List<Int> {
   require 1 <= count <= distances.size
 
   claim is_core(result, count, distances.size)
+  claim are_nearest(result, distances)
 
   var ranked = copy distances
   sorted.select_nth(edit ranked, count - 1, (a, b) => a < b)
@@ -36,11 +37,19 @@ fn rows_within(distances: [F64], limit: F64, tie_count: Int) -> List<Int> {
   require 0 <= tie_count <= distances.count(each => each == limit)
 
   claim is_core(result, distances.count(each => each < limit) + tie_count, distances.size)
+  claim are_nearest(result, distances)
 
   var rows = List<Int>(), ties = 0
   for row, distance in distances {
     invariant ties == min(tie_count, distances[..row].count(each => each == limit))
     invariant is_core(rows, distances[..row].count(each => each < limit) + ties, row)
+    invariant every kept in rows { distances[kept] <= limit }
+    invariant every other in 0..row {
+      rows.has(other)
+        or not (distances[other] < limit or (distances[other] == limit and ties < tie_count))
+    }
+
+    invariant are_nearest(rows, distances[..row])
 
     if distance < limit {
       rows.push(row)
@@ -58,4 +67,17 @@ pub spec fn is_core(rows: [Int], count: Int, row_count: Int) -> Bool {
   rows.size == count
     and (every row in rows { 0 <= row < row_count })
     and every i in 1..rows.size { rows[i - 1] < rows[i] }
+}
+
+// Whether no row that's left out is nearer than one of `rows`, or as near and earlier.
+pub spec fn are_nearest(rows: [Int], distances: [F64]) -> Bool {
+  every kept in rows {
+    0 <= kept < distances.size
+      and not distances[kept].is_nan()
+      and every other, distance in distances {
+        if distance < distances[kept] or (distance == distances[kept] and other < kept) {
+          rows.has(other)
+        }
+      }
+  }
 }
