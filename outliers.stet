@@ -94,6 +94,7 @@ pub fn find(rows: [List<F64>], bad_share: F64, cutoff: Cutoff = :false_alarm_rat
     core.is_core(result.core, core.size(rows.size, bad_share), rows.size)
   }
 
+  claim if succeeds { result.describes_its_core(Matrix.of_rows(rows)) }
   claim if succeeds { refine.never_rises(result.log_determinants) }
   claim if succeeds { result.distances.size == rows.size }
   claim if succeeds {
@@ -199,6 +200,25 @@ fn flag(distances: [F64], cutoff: F64, table: Matrix, shape: Shape) -> List<Outl
   }
 
   flagged
+}
+
+// Whether fitting the reported core afresh gives just the numbers that were reported.
+spec fn Report.describes_its_core(self, table: Matrix) -> Bool {
+  shape = Shape(table, @core)
+  inflation = Calibration {
+    row_count: table.row_count,
+    core_size: @core.size,
+    dimensions: shape.free_columns.size,
+  }.inflation()
+
+  identical(@center, shape.moments.center())
+    and identical(@covariance, shape.moments.covariance(inflation))
+    and identical(@planes, shape.planes())
+    and identical(
+      @distances,
+      shape.squared_distances(table).map(square => (square / inflation).sqrt()),
+    )
+    and identical(@log_determinants.last(), some(shape.log_determinant()))
 }
 
 // Whether the rows past the cutoff are each listed once, with their distances, and no others are.

@@ -50,3 +50,29 @@ pub fn distance_terms(row: [F64], center: [F64], spread: [List<F64>]) -> List<F6
     )
   })
 }
+
+// Returns about how many times over an inverse or a determinant magnifies rounding.
+pub fn condition(spread: [List<F64>]) -> F64 {
+  (_, inverse) = eliminate(spread)
+  total(List.filled_by(spread.size, i => spread[i][i] * inverse[i][i]))
+}
+
+// Returns how much of a normal distribution's variance is found in its innermost `share`.
+pub fn inner_variance(share: F64, dimensions: Int) -> F64 {
+  if share == 1.0 or dimensions == 0 { return 1.0 }
+  var low = 0.0, high = 1000.0
+  for _ in 0..70 {
+    middle = (low + high) / 2.0
+    if chi_squared(middle, dimensions) < share { low = middle } else { high = middle }
+  }
+
+  chi_squared(high, dimensions + 2) / share
+}
+
+// This is the recurrence of Abramowitz and Stegun 26.4.8.
+fn chi_squared(x: F64, degrees: Int) -> F64 {
+  if degrees == 0 { return 1.0 }
+  if degrees == 1 { return (x / 2.0).sqrt().erf() }
+  half = F64(degrees) / 2.0
+  chi_squared(x, degrees - 2) - (x / 2.0).pow(half - 1.0) * (-x / 2.0).exp() / half.gamma()
+}

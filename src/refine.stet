@@ -22,7 +22,7 @@ pub data Refined {
 // Refines a core from each start, and returns the tightest, passing over any that hides a clump.
 // The earlier start wins a tie.
 pub fn tightest(table: Matrix, count: Size) -> Refined {
-  claim result.is_sound(count, table.row_count)
+  claim result.is_sound(table, count)
 
   scores = starts.standardize(table)
   wild_rows = wild.rows(table, count)
@@ -59,13 +59,14 @@ fn Refined.total_for(self, rows: [Int]) -> F64 { math.sum_of(rows, row => @squar
 fn refine(table: Matrix, guess: [F64], count: Size) -> Refined {
   require guess.size == table.row_count
 
-  claim result.is_sound(count, table.row_count)
+  claim result.is_sound(table, count)
 
   var rows = core.nearest(guess, count)
   var shape = Shape(table, rows)
   var log_determinants: List<F64> = [shape.log_determinant()]
   loop {
     invariant is_core(rows, count, table.row_count)
+    invariant identical(shape, Shape(table, rows))
     invariant identical(log_determinants.last(), some(shape.log_determinant()))
 
     squared_distances = shape.squared_distances(table)
@@ -81,9 +82,13 @@ fn refine(table: Matrix, guess: [F64], count: Size) -> Refined {
   }
 }
 
-pub spec fn Refined.is_sound(self, count: Int, row_count: Int) -> Bool {
-  is_core(@rows, count, row_count)
-    and @squared_distances.size == row_count
+// Whether this is a core of `count` rows, and each other field describes those very rows.
+pub spec fn Refined.is_sound(self, table: Matrix, count: Int) -> Bool {
+  is_core(@rows, count, table.row_count)
+    and identical(@shape, Shape(table, @rows))
+    and identical(@squared_distances, @shape.squared_distances(table))
+    and @squared_distances.size == table.row_count
+    and identical(@log_determinants.last(), some(@shape.log_determinant()))
     and never_rises(@log_determinants)
 }
 

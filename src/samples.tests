@@ -1,5 +1,6 @@
 // Rows for the tests.
 import random
+import ./plain
 
 // Returns normal rows around 0. Each column has variance 1, and each pair the given correlation.
 pub fn correlated(seed: Int, row_count: Size, width: Size, correlation: F64) -> List<List<F64>> {
@@ -27,5 +28,34 @@ pub fn with_clump(seed: Int, row_count: Size, width: Size, clump_size: Size) -> 
     }
   }
 
+  rows
+}
+
+pub type Kind = normal | clumped | skewed | tied | flat
+
+// Returns rows of a kind, with each column moved off 0 and put in a unit of its own.
+pub fn of_kind(kind: Kind, seed: Int, row_count: Size, width: Size) -> List<List<F64>> {
+  var rng = random.new(seed + 1)
+  normal = correlated(seed, row_count, width, 0.6)
+  var rows = match kind {
+    :normal => normal
+    :clumped => with_clump(seed, row_count, width, row_count / 6)
+    :skewed => normal.map(row => row.map(value => value.exp()))
+    :tied => normal.map(row => row.map(value => value.round()))
+    :flat => flattened(normal, rng.below(width))
+  }
+
+  for column in 0..width {
+    (offset, unit) = (F64(rng.below(10)), F64(10).powi(rng.below(13) - 6))
+    for edit row in rows { row[column] = (row[column] + offset) * unit }
+  }
+
+  rng.shuffle(edit rows)
+  rows
+}
+
+// Makes a column the sum of those before it, in all but the first tenth of the rows.
+fn flattened(take rows: List<List<F64>>, column: Int) -> List<List<F64>> {
+  for edit row in rows[rows.size / 10..] { row[column] = plain.total(row[..column]) }
   rows
 }
