@@ -51,10 +51,13 @@ pub fn distance_terms(row: [F64], center: [F64], spread: [List<F64>]) -> List<F6
   })
 }
 
-// Returns about how many times over an inverse or a determinant magnifies rounding.
-pub fn condition(spread: [List<F64>]) -> F64 {
+// Returns how far rounding may move a squared distance or a determinant, relative to its size. The
+// first term is for the covariance's rounding, and the second for the center's.
+pub fn rounding(center: [F64], spread: [List<F64>]) -> F64 {
   (_, inverse) = eliminate(spread)
-  total(List.filled_by(spread.size, i => spread[i][i] * inverse[i][i]))
+  total(List.filled_by(spread.size, i => {
+    1e-12 * spread[i][i] * inverse[i][i] + 1e-14 * center[i].abs() * inverse[i][i].sqrt()
+  }))
 }
 
 // Returns how much of a normal distribution's variance is found in its innermost `share`.
@@ -75,4 +78,19 @@ fn chi_squared(x: F64, degrees: Int) -> F64 {
   if degrees == 1 { return (x / 2.0).sqrt().erf() }
   half = F64(degrees) / 2.0
   chi_squared(x, degrees - 2) - (x / 2.0).pow(half - 1.0) * (-x / 2.0).exp() / half.gamma()
+}
+
+// Keeps the nearest rows until they stop changing. Returns each core along the way.
+pub fn refinement(rows: [List<F64>], take core: List<Int>) -> List<List<Int>> {
+  var cores = List<List<Int>>()
+  while not cores.has(core) {
+    cores.push(core)
+    kept = core.map(row => rows[row])
+    (center, spread) = (mean(kept), covariance(kept))
+    squares = rows.map(row => total(distance_terms(row, center, spread)))
+    ranked = List.filled_by(rows.size, row => Int(row)).sorted_by(row => squares[row])
+    core = ranked[..core.size].sorted()
+  }
+
+  cores
 }

@@ -20,14 +20,19 @@ pub data Refined {
 }
 
 // Refines a core from each start, and returns the tightest, passing over any that hides a clump.
-// The earlier start wins a tie.
 pub fn tightest(table: Matrix, count: Size) -> Refined {
   claim result.is_sound(table, count)
+  claim not can_tighten(table, result.rows)
 
   scores = starts.standardize(table)
   wild_rows = wild.rows(table, count)
   var candidates =
     parallel.map(Start.all, start => refine(table, start.guess(scores, wild_rows), count))
+  candidates.swap_remove(choose(candidates))
+}
+
+// Returns the place of the tightest core that hides no clump. The earlier one wins a tie.
+fn choose(candidates: [Refined]) -> Int {
   hides_clump = candidates.map(candidate => candidates.any(rival => rival.exposes(candidate)))
   var best = 0
   for i, candidate in candidates {
@@ -40,7 +45,7 @@ pub fn tightest(table: Matrix, count: Size) -> Refined {
     if is_better { best = i }
   }
 
-  candidates.swap_remove(best)
+  best
 }
 
 // Taking in a tight clump stretches a core in one direction and shrinks it in all the others, so
@@ -60,6 +65,7 @@ fn refine(table: Matrix, guess: [F64], count: Size) -> Refined {
   require guess.size == table.row_count
 
   claim result.is_sound(table, count)
+  claim not can_tighten(table, result.rows)
 
   var rows = core.nearest(guess, count)
   var shape = Shape(table, rows)
@@ -90,6 +96,12 @@ pub spec fn Refined.is_sound(self, table: Matrix, count: Int) -> Bool {
     and @squared_distances.size == table.row_count
     and identical(@log_determinants.last(), some(@shape.log_determinant()))
     and never_rises(@log_determinants)
+}
+
+// Whether the rows that are nearest to a core would make a tighter one.
+pub fn can_tighten(table: Matrix, rows: [Int]) -> Bool {
+  shape = Shape(table, rows)
+  Shape(table, core.nearest(shape.squared_distances(table), rows.size)).is_tighter_than(shape)
 }
 
 pub spec fn never_rises(values: [F64]) -> Bool {

@@ -25,6 +25,15 @@ test "it ends at a core of its own nearest rows, and its history is true" (seed:
   expect history[history.size - 1].is_near(reached, 1e-10)
 }
 
+test "it takes the same steps as the textbook's refinement" (seed: u16) {
+  rows = samples.correlated(seed, 60, Int(seed) % 4 + 1, 0.6)
+  refined = refine(Matrix.of_rows(rows), by_position(60), 35)
+  cores = plain.refinement(rows, samples.first_rows(35))
+  expected = cores.map(kept => plain.log_determinant(kept.map(row => rows[row])))
+  expect cores.last() == refined.rows
+  expect plain.are_near(refined.log_determinants, expected, 1e-11)
+}
+
 test "it sheds the rows that are off a plane, and then tightens within it" {
   var rows = samples.on_a_plane(1, 60)
   for row in 0..3 { rows[row][3] += 0.01 * F64(row + 1) }

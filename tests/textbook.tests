@@ -44,7 +44,7 @@ fn check_report(report: Report, rows: [List<F64>]) {
 
   kept = report.core.map(row => report.free_part(rows[row]))
   (center, spread, inner) = (plain.mean(kept), plain.covariance(kept), report.inner_variance())
-  rounding = 1e-12 * plain.condition(spread)
+  rounding = plain.rounding(center, spread)
   for row, values in rows {
     if report.is_on_planes(values) {
       square = inner * plain.total(plain.distance_terms(report.free_part(values), center, spread))
@@ -52,6 +52,12 @@ fn check_report(report: Report, rows: [List<F64>]) {
     } else {
       expect report.distances[row] == F64.infinity()
     }
+  }
+
+  // No row that's left out is nearer than the core's farthest, beyond rounding.
+  edge = report.core.map(row => report.distances[row]).max() else panic("a core has rows")
+  for row, distance in report.distances {
+    expect distance >= edge * (1.0 - rounding) or report.core.has(row)
   }
 
   reached = report.log_determinants[report.log_determinants.size - 1]
@@ -62,7 +68,7 @@ fn check_report(report: Report, rows: [List<F64>]) {
   }
 }
 
-test "the numbers are those of the reported core, in any small table" (kind: Kind, seed: u32) {
+test "a report describes a core of the nearest rows, in any small table" (kind: Kind, seed: u32) {
   var rng = random.new(Int(seed) + 2)
   (width, percent) = (1 + rng.below(6), rng.below(50))
   rows = samples.of_kind(kind, seed, 2 * width + rng.below(40), width)
@@ -83,4 +89,25 @@ test "and in tables at the edges of how the work is divided" {
 
   rows = samples.of_kind(each(Kind.all), 1, row_count, width)
   check_report(find(rows, bad_share), rows)
+}
+
+test "and in a table whose center is 35,000 times its spread" {
+  var rows = List<List<F64>>.filled(18, [0.007])
+  rows[17] = [0.006999147554442976]
+  report = find(rows, 0.0)
+  check_report(report, rows)
+  expect report.distances[0].powi(2).is_near(1.0 / 18.0, 1e-12)
+}
+
+// The gaps widen so gently that the core, which starts around the median, creeps down to row 0.
+test "a refinement of over 80 steps runs to its end, and reports each determinant on the way" {
+  rows = List.filled_by(400, row => List.filled(1, F64(row).pow(1.05)))
+  median = (rows[199][0] + rows[200][0]) / 2.0
+  ranked = samples.first_rows(400).sorted_by(row => (rows[row][0] - median).abs())
+  cores = plain.refinement(rows, ranked[..204].sorted())
+  expected = cores.map(core => plain.log_determinant(core.map(row => rows[row])))
+
+  report = find(rows, 0.49)
+  expect report.core == samples.first_rows(204) and cores.size > 80
+  expect plain.are_near(report.log_determinants, expected, 1e-13)
 }
