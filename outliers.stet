@@ -96,7 +96,11 @@ pub fn find(rows: [List<F64>], bad_share: F64, cutoff: Cutoff = :false_alarm_rat
 
   claim if succeeds { result.describes_its_core(Matrix.of_rows(rows)) }
   claim if succeeds { not refine.can_tighten(Matrix.of_rows(rows), result.core) }
-  claim if succeeds { refine.never_rises(result.log_determinants) }
+  claim if succeeds { refine.keep_falling(result.log_determinants) }
+  claim if succeeds {
+    result.log_determinants.last() is some(last) and last.is_finite() == result.planes.is_empty()
+  }
+
   claim if succeeds { result.distances.size == rows.size }
   claim if succeeds {
     are_flagged_exactly(result.outliers, result.distances, result.cutoff)

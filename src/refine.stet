@@ -95,7 +95,7 @@ pub spec fn Refined.is_sound(self, table: Matrix, count: Int) -> Bool {
     and identical(@squared_distances, @shape.squared_distances(table))
     and @squared_distances.size == table.row_count
     and identical(@log_determinants.last(), some(@shape.log_determinant()))
-    and never_rises(@log_determinants)
+    and keep_falling(@log_determinants)
 }
 
 // Whether the rows that are nearest to a core would make a tighter one.
@@ -104,6 +104,8 @@ pub fn can_tighten(table: Matrix, rows: [Int]) -> Bool {
   Shape(table, core.nearest(shape.squared_distances(table), rows.size)).is_tighter_than(shape)
 }
 
-pub spec fn never_rises(values: [F64]) -> Bool {
-  every i in 1..values.size { not values[i] > values[i - 1] }
+// Whether these are all numbers, and each is less than the one before until the core is flat.
+pub spec fn keep_falling(values: [F64]) -> Bool {
+  (every value in values { value < F64.infinity() })
+    and every i in 1..values.size { values[i] < values[i - 1] or values[i] == -F64.infinity() }
 }

@@ -11,6 +11,9 @@ const precision = 1e-14
 // core that was only just flat would put many good rows off its plane.
 const plane_margin = 16.0
 
+// A free column has some thickness. A NaN would compare as no tighter, and quietly end refinement.
+type LogVolume = F64 where it.is_finite()
+
 // Everything here is in the units of `moments`.
 pub type Shape {
   pub readonly moments: Moments,
@@ -50,6 +53,8 @@ pub fn Shape.is_flat(self) -> Bool { not @constraints.is_empty() }
 
 // Returns the equations of the planes, in the table's own units.
 pub fn Shape.planes(self) -> List<Plane> {
+  claim result.is_empty() == not @is_flat()
+
   units = @moments.units
   @constraints.map(constraint => {
     unit = units[constraint.column]
@@ -65,13 +70,18 @@ pub fn Shape.planes(self) -> List<Plane> {
 
 // Returns the log of the covariance's determinant, which is minus infinity for a flat core.
 pub fn Shape.log_determinant(self) -> F64 {
+  claim if @is_flat() { result == -F64.infinity() } else { result.is_finite() }
+
   if @is_flat() { -F64.infinity() } else { @log_volume() }
 }
 
 // Flat cores all have a determinant of 0, so more planes win, and then less spread within them.
 // Volumes over different columns aren't compared, since the answer would depend on their units.
 pub fn Shape.is_tighter_than(self, other: Shape) -> Bool {
-  claim if result { not @log_determinant() > other.log_determinant() }
+  claim if result { @is_flat() or @log_determinant() < other.log_determinant() }
+  claim if @log_determinant() < other.log_determinant() {
+    result or (not @is_flat() and @free_columns != other.free_columns)
+  }
 
   if @constraints.size != other.constraints.size {
     return @constraints.size > other.constraints.size
@@ -81,7 +91,7 @@ pub fn Shape.is_tighter_than(self, other: Shape) -> Bool {
 }
 
 // Returns the log of the determinant of the free columns' covariance, in the table's own units.
-fn Shape.log_volume(self) -> F64 {
+fn Shape.log_volume(self) -> LogVolume {
   var total = 0.0
   for k, column in @free_columns { total += @factor[k][k].ln() + @moments.units[column].ln() }
   2.0 * total
