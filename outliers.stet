@@ -107,6 +107,10 @@ pub fn find(rows: [List<F64>], bad_share: F64, cutoff: Cutoff = :false_alarm_rat
   }
 
   claim if succeeds and cutoff is :distance(given) { result.cutoff == given }
+  claim if succeeds and cutoff is :false_alarm_rate(rate) {
+    result.cutoff == calibration_of(Matrix.of_rows(rows), result.core).cutoff(rate)
+  }
+
   claim if succeeds {
     every each in result.planes {
       every row in result.core {
@@ -210,12 +214,7 @@ fn flag(distances: [F64], cutoff: F64, table: Matrix, shape: Shape) -> List<Outl
 // Whether fitting the reported core afresh gives just the numbers that were reported.
 spec fn Report.describes_its_core(self, table: Matrix) -> Bool {
   shape = Shape(table, @core)
-  inflation = Calibration {
-    row_count: table.row_count,
-    core_size: @core.size,
-    dimensions: shape.free_columns.size,
-  }.inflation()
-
+  inflation = calibration_of(table, @core).inflation()
   identical(@center, shape.moments.center())
     and identical(@covariance, shape.moments.covariance(inflation))
     and identical(@planes, shape.planes())
@@ -224,6 +223,14 @@ spec fn Report.describes_its_core(self, table: Matrix) -> Bool {
       shape.squared_distances(table).map(square => (square / inflation).sqrt()),
     )
     and identical(@log_determinants.last(), some(shape.log_determinant()))
+}
+
+spec fn calibration_of(table: Matrix, kept: [Int]) -> Calibration {
+  Calibration {
+    row_count: table.row_count,
+    core_size: kept.size,
+    dimensions: Shape(table, kept).free_columns.size,
+  }
 }
 
 // Whether the rows past the cutoff are each listed once, with their distances, and no others are.
