@@ -20,8 +20,10 @@
 - No start takes a wild row, which is one over 1,000 times as far from the columns' medians as a core has to reach. That holds even if it would make a flat core with some good rows.
 - The center and covariance come from the core alone, with no later refit to the unflagged rows.
 - The covariance is scaled as if the rows outside the core were a normal distribution's tails. The more of them are really bad, the wider it errs, and the fewer the false alarms.
-- The cutoff for a rate allows for the table's size, so it's above the chi-squared one in a short table. At 2.5%, simulated clean tables of 10 to 2,000 rows and 1 to 50 columns had 0.7% to 3% flagged, but 11% with a core of 55 rows in 50 columns.
+- The cutoff for a rate allows for the table's size, so it's above the chi-squared one in a short table. At 2.5%, simulated clean tables of 10 to 2,000 rows and 1 to 50 columns had 0.7% to 3% flagged, but 11% with a core of 55 rows in 50 columns. A rate above the bad share can fall well short there: 50% flagged 24% of 100 rows in 20 columns.
 - A core row is flagged like any other if it's past the cutoff.
 - A core is flat when an equation holds to about 14 digits of its terms. Values that were rounded more than that make a thin core, with finite distances and no plane.
+- A plane's tolerance is about 1.6e-13 of the size of its terms, and up to 4e-12 for a million rows. It widens if a core row needs more. Any row may also miss by 1.6e-13 of its own terms, measured from the center.
+- A core that's only just flat is kept, though the rows nearest to it may differ, if those would make a thin core.
 - Each plane gives one column in terms of earlier ones. That column gets no share of the distance of a row that's on the plane.
 - A column's share is the size of its term in the squared distance, over the total size of the terms. For a row that's off some planes, the terms are those of their equations, and each plane counts equally. A column with no share isn't listed.

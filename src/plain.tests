@@ -94,3 +94,9 @@ pub fn refinement(rows: [List<F64>], take core: List<Int>) -> List<List<Int>> {
 
   cores
 }
+
+// Returns the total size of an equation's terms, taking each at its root mean square over the rows.
+pub fn size_of_terms(coefficients: [F64], rows: [List<F64>]) -> F64 {
+  squares = mean(rows.map(row => row.map(value => value * value)))
+  total(List.filled_by(squares.size, j => coefficients[j].abs() * squares[j].sqrt()))
+}

@@ -30,6 +30,7 @@ fn is_right(row_count: Size, width: Size) -> Bool {
     and false_alarms <= row_count / 40
     and report.planes is [plane]
     and plane.equation(names) == "x{width - 1} = x0 + x1 + 3"
+    and plane.tolerance < 1e-11
 }
 
 fn main() -> u8 {

@@ -20,6 +20,65 @@ test "a plane that most rows obey is reported, and the rows that break it are fl
   expect report.log_determinants.last() == -F64.infinity()
 }
 
+// The limits here come from the rows, since a wide tolerance would excuse any equation.
+test "core rows obey an equation to 14 digits, and its tolerance is about 13" (seed: u32) {
+  var rng = random.new(Int(seed) + 2)
+  (width, kind) = (1 + rng.below(5), samples.Kind.all[rng.below(samples.Kind.all.size)])
+  rows = samples.of_kind(kind, seed, 20 + rng.below(60), width).map(row => row + [0.7 * row[0]])
+  report = find(rows, 0.25)
+  kept = report.core.map(row => rows[row])
+  expect report.planes.any(plane => plane.column == width)
+  for plane in report.planes {
+    size = plain.size_of_terms(plane.coefficients, kept)
+    expect plain.total(kept.map(row => gap(plane, row))) / F64(kept.size) <= 1e-14 * size
+    expect 1e-13 * size <= plane.tolerance <= 2e-13 * size
+    expect plane.coefficients[plane.column] == 1.0
+    expect plane.coefficients[plane.column + 1..].all(coefficient => coefficient == 0.0)
+  }
+}
+
+test "a row is on a plane if it misses in the 13th digit, and off it if it misses in the 12th" {
+  scale = each(1e-100, 1.0, 3e100)
+  var rows = samples.on_a_plane(each(0..4), 60).map(row => row.map(value => value * scale))
+  miss = each(1.0, -1.0) * plain.size_of_terms([2.0, 0.0, 3.0, 1.0], rows)
+  rows[0][3] += 1e-13 * miss
+  rows[1][3] += 6e-13 * miss
+  report = find(rows, 0.25, :distance(1e6))
+  expect report.planes.size == 1 and report.outliers.map(outlier => outlier.row) == [1]
+}
+
+test "a row that's far along a plane is held to as many digits of its own terms" {
+  var rows = samples.on_a_plane(1, 60)
+  rows[0] = [1e9, 0.0, 0.0, 2e9 + 5.0 + 1e-13 * 4e9]
+  rows[1] = [1e9, 0.0, 0.0, 2e9 + 5.0 + 3e-13 * 4e9]
+  distances = find(rows, 0.25).distances
+  expect distances[0].is_finite() and distances[1] == F64.infinity()
+}
+
+test "a tolerance that has to widen for one core row goes little further" {
+  var rows = List<List<F64>>.filled(2000, [1.0])
+  rows[each(0, 1999)] = [1.0 + each(3e-13, -3e-13)]
+  expect 3e-13 <= find(rows, 0.0).planes[0].tolerance <= 3.5e-13
+}
+
+// Returns rows whose last column is 2 * first - 3 * second + 5, but for an error of about
+// `thickness` times the size of those terms.
+fn near_a_plane(seed: Int, thickness: F64) -> List<List<F64>> {
+  samples.correlated(seed, 40, 3, 0.0)
+    .map(row => row[..2] + [2.0 * row[0] - 3.0 * row[1] + 5.0 + 11.0 * thickness * row[2]])
+}
+
+test "a core is flat if it holds to more than 14 digits, and thin if it holds to 13" {
+  seed = each(0..10)
+  expect find(near_a_plane(seed, 5e-15), 0.25).planes.size == 1
+  expect find(near_a_plane(seed, 5e-14), 0.25).planes.is_empty()
+}
+
+test "a core that's only just flat puts no good row off its plane" (seed: u32, step: u8) {
+  report = find(near_a_plane(seed, 1e-14 * (1.0 + F64(step) / 255.0)), 0.25)
+  expect report.distances.all(distance => distance.is_finite())
+}
+
 test "a constant column and a repeated one change no distance" {
   rows = samples.with_clump(1, 60, 2, 8)
   plain_report = find(rows, 0.25)
