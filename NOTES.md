@@ -1,7 +1,7 @@
 # Notes
 
 ## Open questions
-- **Is the tightest core always the one with the least determinant?** With many columns, that core often holds the very clump that the spec wants exposed. So one start's refined core is passed over if another's finds its rows over 1.5 times as far, in total squared distance, as it finds the other's. Among the rest, the least determinant wins.
+- **Is the tightest core always the one with the least determinant?** With many columns, that core often holds the very clump that the spec wants exposed. So one start's refined core is passed over if another's finds its rows over 1.5 times as far, in total squared distance, as it finds the other's. Among the rest, the least determinant wins. Only cores whose planes determine the same columns are compared in these ways, and one with more planes always wins.
 - **May half of the rows be bad?** The spec speaks of a majority, so a bad share of 0.5 or more is refused.
 - **What is the cutoff?** The spec doesn't say. The caller may give a distance or a rate of false alarms, and the default is a rate of 2.5%.
 - **What is a distance from a flat core?** A row off the plane is infinitely far, and a row on it is measured within the plane.

@@ -31,15 +31,51 @@ pub fn tightest(table: Matrix, count: Size) -> Refined {
   candidates.swap_remove(choose(candidates))
 }
 
-// Returns the place of the tightest core that hides no clump. The earlier one wins a tie.
+// Returns the place of the best core. More planes win, then hiding no clump, then being tighter,
+// and then being earlier.
 fn choose(candidates: [Refined]) -> Int {
+  require candidates.size > 0
+
+  claim 0 <= result < candidates.size
+  claim every other in candidates {
+    other.shape.plane_count() <= candidates[result].shape.plane_count()
+  }
+
+  // A tighter core loses only if it's exposed by one that's measured in the same columns.
+  claim every other in candidates {
+    if other.shape.is_tighter_than(candidates[result].shape) {
+      any rival in candidates {
+        rival.shape.free_columns == other.shape.free_columns and rival.exposes(other)
+      }
+    }
+  }
+
   hides_clump = candidates.map(candidate => candidates.any(rival => rival.exposes(candidate)))
   var best = 0
   for i, candidate in candidates {
-    is_better = if hides_clump[i] == hides_clump[best] {
+    invariant every j in 0..i {
+      candidates[j].shape.plane_count() <= candidates[best].shape.plane_count()
+        and (hides_clump[j]
+          or not hides_clump[best]
+          or candidates[j].shape.plane_count() < candidates[best].shape.plane_count())
+        and (hides_clump[j] or not candidates[j].shape.is_tighter_than(candidates[best].shape))
+    }
+
+    // Planes come first, since cores can expose each other in a circle, and leave no flat one.
+    planes_differ = candidate.shape.plane_count() != candidates[best].shape.plane_count()
+    is_better = if planes_differ or hides_clump[i] == hides_clump[best] {
       candidate.shape.is_tighter_than(candidates[best].shape)
     } else {
       hides_clump[best]
+    }
+
+    prove every j in 0..i {
+      if candidates[j].shape.is_tighter_than(candidate.shape)
+          and candidate.shape.is_tighter_than(candidates[best].shape) {
+        candidates[j].shape.is_tighter_than(candidates[best].shape)
+      }
+    } by {
+      shape.tighter_is_transitive(candidates[j].shape, candidate.shape, candidates[best].shape)
     }
 
     if is_better { best = i }

@@ -67,6 +67,40 @@ test "the answer is at least as tight as each core that no other exposes" (seed:
   }
 }
 
+// A thin core measures one more dimension than a flat one, so it finds the same rows farther.
+test "a thin core doesn't expose a flat one, nor win over it" {
+  var close_calls = 0
+  for seed in 0..60 {
+    table = Matrix.of_rows(samples.near_a_plane(seed, 1.2e-14))
+    candidates = every_candidate(table, 30)
+    flat = candidates.first_where(each => each.shape.is_flat()) else continue
+    thin = candidates.first_where(each => not each.shape.is_flat()) else continue
+    if thin.total_for(flat.rows) > 1.5 * flat.total_for(thin.rows) { close_calls += 1 }
+    expect not thin.exposes(flat)
+    expect tightest(table, 30).shape.is_flat()
+  }
+
+  expect close_calls > 0
+}
+
+fn unrefined(table: Matrix, rows: [Int]) -> Refined {
+  shape = Shape(table, rows)
+  Refined { rows, squared_distances: shape.squared_distances(table), shape, log_determinants: [] }
+}
+
+test "flat cores that expose each other in a circle still win over one that isn't flat" {
+  spreads = [[1, 10, 100, 0], [100, 1, 10, 0], [10, 100, 1, 0], [1, 1, 1, 1]]
+  var rows = samples.correlated(1, 200, 4, 0.0)
+  for i, edit row in rows {
+    for j, edit value in row { value *= F64(spreads[i / 50][j]) }
+  }
+
+  table = Matrix.of_rows(rows)
+  candidates = List.filled_by(4, i => unrefined(table, List.filled_by(50, row => 50 * i + row)))
+  expect candidates[..3].all(flat => candidates.any(rival => rival.exposes(flat)))
+  expect candidates[choose(candidates)].shape.is_flat()
+}
+
 test "clean rows seldom look like a hidden clump" {
   seeds = List.filled_by(200, i => 13_600 + i)
   expect seeds.filter(seed => passes_over_tightest(seed)) == [13_661]

@@ -18,6 +18,13 @@ pub fn on_a_plane(seed: Int, row_count: Size) -> List<List<F64>> {
   correlated(seed, row_count, 3, 0.0).map(row => row + [2.0 * row[0] - 3.0 * row[2] + 5.0])
 }
 
+// Returns rows whose last column is 2 * first - 3 * second + 5, but for an error of about
+// `thickness` times the size of those terms.
+pub fn near_a_plane(seed: Int, thickness: F64) -> List<List<F64>> {
+  correlated(seed, 40, 3, 0.0)
+    .map(row => row[..2] + [2.0 * row[0] - 3.0 * row[1] + 5.0 + 11.0 * thickness * row[2]])
+}
+
 // Returns rows whose columns rise and fall together, but for a tight clump at the front. Its values
 // are alternately high and low by about one standard deviation, so each is ordinary.
 pub fn with_clump(seed: Int, row_count: Size, width: Size, clump_size: Size) -> List<List<F64>> {

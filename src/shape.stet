@@ -51,6 +51,8 @@ pub fn Shape.new(table: Matrix, rows: [Int]) -> Shape {
 
 pub fn Shape.is_flat(self) -> Bool { not @constraints.is_empty() }
 
+pub fn Shape.plane_count(self) -> Size { @constraints.size }
+
 // Returns the equations of the planes, in the table's own units.
 pub fn Shape.planes(self) -> List<Plane> {
   claim result.is_empty() == not @is_flat()
@@ -88,6 +90,10 @@ pub fn Shape.is_tighter_than(self, other: Shape) -> Bool {
   }
 
   @free_columns == other.free_columns and @log_volume() < other.log_volume()
+}
+
+pub proof fn tighter_is_transitive(a: Shape, b: Shape, c: Shape) {
+  claim if a.is_tighter_than(b) and b.is_tighter_than(c) { a.is_tighter_than(c) }
 }
 
 // Returns the log of the determinant of the free columns' covariance, in the table's own units.

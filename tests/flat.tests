@@ -61,21 +61,14 @@ test "a tolerance that has to widen for one core row goes little further" {
   expect 3e-13 <= find(rows, 0.0).planes[0].tolerance <= 3.5e-13
 }
 
-// Returns rows whose last column is 2 * first - 3 * second + 5, but for an error of about
-// `thickness` times the size of those terms.
-fn near_a_plane(seed: Int, thickness: F64) -> List<List<F64>> {
-  samples.correlated(seed, 40, 3, 0.0)
-    .map(row => row[..2] + [2.0 * row[0] - 3.0 * row[1] + 5.0 + 11.0 * thickness * row[2]])
-}
-
 test "a core is flat if it holds to more than 14 digits, and thin if it holds to 13" {
   seed = each(0..10)
-  expect find(near_a_plane(seed, 5e-15), 0.25).planes.size == 1
-  expect find(near_a_plane(seed, 5e-14), 0.25).planes.is_empty()
+  expect find(samples.near_a_plane(seed, 5e-15), 0.25).planes.size == 1
+  expect find(samples.near_a_plane(seed, 5e-14), 0.25).planes.is_empty()
 }
 
 test "a core that's only just flat puts no good row off its plane" (seed: u32, step: u8) {
-  report = find(near_a_plane(seed, 1e-14 * (1.0 + F64(step) / 255.0)), 0.25)
+  report = find(samples.near_a_plane(seed, 1e-14 * (1.0 + F64(step) / 255.0)), 0.25)
   expect report.distances.all(distance => distance.is_finite())
 }
 
