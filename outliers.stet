@@ -119,11 +119,22 @@ pub fn find(rows: [List<F64>], bad_share: F64, cutoff: Cutoff = :false_alarm_rat
     }
   }
 
+  // Bad input is always refused, and good input only for numbers that an F64 can't deal with.
+  spec is_good = is_good_input(rows, bad_share, cutoff)
+  claim if not is_good { fails }
+  claim if is_good {
+    succeeds
+      or fails :swamped
+      or fails :out_of_range
+      or (cutoff is :false_alarm_rate(_) and fails :invalid_cutoff)
+  }
+
   if not (0.0 <= bad_share < 0.5) { fail :invalid_bad_share }
   if not cutoff.is_valid() { fail :invalid_cutoff }
   table = checked_table(rows)
   core_size = core.size(rows.size, bad_share)
   if core_size <= table.columns.size { fail :too_few_rows }
+  prove is_good  // Said here, before the fit, this saves a long search.
 
   best = refine.tightest(table, core_size)
   calibration = Calibration {
@@ -165,7 +176,10 @@ fn Report.is_in_range(self, free_columns: [Int]) -> Bool {
 }
 
 fn checked_table(rows: [List<F64>]) -> Matrix fails Problem {
-  claim if succeeds { result.row_count == rows.size }
+  claim succeeds == is_table(rows)
+  claim if succeeds {
+    result.row_count == rows.size and result.columns.size == rows[0].size
+  }
 
   if rows.all(values => values.is_empty()) { fail :empty }
   for row, values in rows {
@@ -209,6 +223,24 @@ fn flag(distances: [F64], cutoff: F64, table: Matrix, shape: Shape) -> List<Outl
   }
 
   flagged
+}
+
+spec fn is_good_input(rows: [List<F64>], bad_share: F64, cutoff: Cutoff) -> Bool {
+  is_good_cutoff = match cutoff {
+    :false_alarm_rate(rate) => 0.0 < rate < 1.0
+    :distance(distance) => distance.is_finite() and distance >= 0.0
+  }
+
+  is_good_cutoff
+    and 0.0 <= bad_share < 0.5
+    and is_table(rows)
+    and rows[0].size < core.size(rows.size, bad_share)
+}
+
+spec fn is_table(rows: [List<F64>]) -> Bool {
+  rows.size > 0 and rows[0].size > 0 and every row in rows {
+    row.size == rows[0].size and every value in row { value.is_finite() }
+  }
 }
 
 // Whether fitting the reported core afresh gives just the numbers that were reported.

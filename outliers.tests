@@ -97,6 +97,8 @@ test "bad input is refused, with the place that's at fault" {
   expect find([], 0.2) fails :empty
   expect find([[], []], 0.2) fails :empty
   expect find([[1.0], [2.0], [3.0, 4.0]], 0.2) fails :uneven_row(2)
+  expect find([[1.0, 2.0], [3.0], [4.0, 5.0]], 0.2) fails :uneven_row(1)
+  expect find([[1.0], [2.0], []], 0.2) fails :uneven_row(2)
   for value in [F64.nan(), F64.infinity()] {
     expect find([[1.0, 2.0], [value, 3.0]], 0.2) fails :not_finite(Cell { row: 1, column: 0 })
   }
