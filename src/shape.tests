@@ -60,6 +60,13 @@ test "a core row that holds all of a flat core's thickness is still on the plane
   expect shape.is_flat() and distances[0] == 0.0
 }
 
+test "of two cores that are flat in different columns, neither is tighter in any units" {
+  unit = each(1e-9, 1e9)
+  table = Matrix(6, [[1.0, 2.0, 4.0, 0.0, 0.0, 0.0], [0.0, 0.0, 0.0, unit, 2.0 * unit, 4.0 * unit]])
+  (level, upright) = (Shape(table, [0, 1, 2]), Shape(table, [3, 4, 5]))
+  expect not level.is_tighter_than(upright) and not upright.is_tighter_than(level)
+}
+
 test "a row whose distance overflows is infinitely far" {
   var rows = samples.correlated(5, 20, 3, 0.9).map(row => row.map(value => value * 1e-3))
   rows.push(List.filled(3, F64.max_value()))

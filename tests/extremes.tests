@@ -11,6 +11,23 @@ test "fill values that outnumber the bad share are refused, and not taken for a 
   expect find(rows, 0.11).planes.is_empty()
 }
 
+test "a fill value in the core gives no false plane at any size, and is refused once it would" {
+  power = each(3..30)
+  var rows = samples.correlated(1, 100, 3, 0.5)
+  for edit row in rows[..11] { row = List.filled(3, F64(10).powi(power)) }
+  if power <= 14 {
+    expect find(rows, 0.1).planes.is_empty()
+  } else {
+    expect find(rows, 0.1) fails :swamped
+  }
+}
+
+test "a true plane is reported, though one core row is ten billion times the rest" {
+  var rows = samples.correlated(1, 100, 1, 0.0).map(row => row + [2.0 * row[0]])
+  rows[0] = [1e10, 2e10]
+  expect find(rows, 0.0).planes.map(plane => plane.equation(["a", "b"])) == ["b = 2 * a"]
+}
+
 test "a covariance that would overflow or vanish is refused" {
   scale = each(1e160, 1e-160)
   rows = samples.correlated(2, 20, 2, 0.5).map(row => row.map(value => value * scale))

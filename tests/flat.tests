@@ -72,6 +72,23 @@ test "a core that's only just flat puts no good row off its plane" (seed: u32, s
   expect report.distances.all(distance => distance.is_finite())
 }
 
+test "an equation keeps a term and a constant that are small, but more than rounding" {
+  rows = samples.correlated(1, 40, 2, 0.0).map(row => row + [row[0] + 2e-13 * row[1] + 3e-13])
+  plane = find(rows, 0.25).planes[0]
+  expect plane.coefficients[1].is_near(-2e-13, 1e-15) and plane.constant.is_near(3e-13, 1e-15)
+}
+
+test "a plane is found beyond a repeated column and a nearly repeated one" (seed: u16) {
+  rows = samples.correlated(seed, 30, 3, 0.5).map(row => {
+    close = row[1] + 1e-9 * row[2]
+    copy [row[0], 0.3 * row[0], row[1], close, row[0] + close][..]
+  })
+
+  report = find(rows, 0.0)
+  expect report.planes.map(plane => plane.column) == [1, 4]
+  expect report.planes.all(plane => rows.all(row => gap(plane, row) < 1e-12))
+}
+
 test "a constant column and a repeated one change no distance" {
   rows = samples.with_clump(1, 60, 2, 8)
   plain_report = find(rows, 0.25)
