@@ -16,3 +16,14 @@ test "no start takes in wild rows, even when nearly half are wild" {
 test "each start that looks at how columns relate leaves out a clump of ordinary values" {
   expect first_core(each(Start.all[1..]), samples.with_clump(2, 200, 4, 30), 150)[0] >= 30
 }
+
+test "a few wild rows don't blind those starts to the clump" {
+  var rows = samples.with_clump(2, 200, 4, 20)
+  for column in 0..4 { rows[20 + column][column] = F64(10).powi(4 + column) }
+  expect first_core(each(Start.all[1..]), rows, 150)[0] >= 24
+}
+
+test "the pairwise start samples all of a long table, and not just the bad rows at its top" {
+  rows = samples.with_clump(3, 4 * pairwise_sample_size, 2, 3 * pairwise_sample_size / 4)
+  expect pairwise_scatter(standardize(Matrix.of_rows(rows)))[0][1] > 0.0
+}

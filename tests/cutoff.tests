@@ -30,3 +30,13 @@ test "a long clean table raises false alarms at the rate that's asked for" {
   standard_error = (rate * (1.0 - rate) / 5000.0).sqrt()
   expect (F64(report.outliers.size) / 5000.0).is_near(rate, 3.0 * standard_error)
 }
+
+test "a very short clean table raises them at 0.7 to 3 percent, when 2.5 is asked for" {
+  (row_count, width, bad_share) = each((10, 2, 0.25), (12, 3, 0.4), (20, 5, 0.45))
+  var alarms = 0
+  for seed in 0..12_000 / row_count {
+    alarms += find(samples.correlated(seed, row_count, width, 0.5), bad_share).outliers.size
+  }
+
+  expect 84 <= alarms <= 360
+}
