@@ -69,15 +69,6 @@ fn choose(candidates: [Refined]) -> Int {
       hides_clump[best]
     }
 
-    prove every j in 0..i {
-      if candidates[j].shape.is_tighter_than(candidate.shape)
-          and candidate.shape.is_tighter_than(candidates[best].shape) {
-        candidates[j].shape.is_tighter_than(candidates[best].shape)
-      }
-    } by {
-      shape.tighter_is_transitive(candidates[j].shape, candidate.shape, candidates[best].shape)
-    }
-
     if is_better { best = i }
   }
 

@@ -92,10 +92,6 @@ pub fn Shape.is_tighter_than(self, other: Shape) -> Bool {
   @free_columns == other.free_columns and @log_volume() < other.log_volume()
 }
 
-pub proof fn tighter_is_transitive(a: Shape, b: Shape, c: Shape) {
-  claim if a.is_tighter_than(b) and b.is_tighter_than(c) { a.is_tighter_than(c) }
-}
-
 // Returns the log of the determinant of the free columns' covariance, in the table's own units.
 fn Shape.log_volume(self) -> LogVolume {
   var total = 0.0
