@@ -1,6 +1,8 @@
 // Equations as a person reads them.
 import outliers { find }
-import ../src/samples
+import random
+import ../src/plain
+import ../src/samples { Kind }
 
 test "a column of one value is written with all of its digits" {
   value = each(1800000000123.0, 1800000000123456.0, 0.1 + 0.2)
@@ -16,4 +18,43 @@ test "the rounding of large columns doesn't show up as a constant or a factor" {
   })
 
   expect find(rows, 0.1).planes[0].equation(["start", "wait", "end"]) == "end = start + wait"
+}
+
+// Reads an equation whose columns are named x0, x1 and so on, and returns how far a row misses it.
+fn miss(equation: Str, row: [F64]) -> F64 {
+  var terms: List<F64> = [-1.0]
+  for word in equation.replace("-x", "-1 * x").words() {
+    match word {
+      "=" | "+" => terms.push(1.0)
+      "-" => terms.push(-1.0)
+      "*" => {}
+      else => terms[terms.size - 1] *= value_of(word, row)
+    }
+  }
+
+  plain.total(terms).abs()
+}
+
+fn value_of(word: Str, row: [F64]) -> F64 {
+  word.to_float() else row[word.trim_prefix("x").to_int() else panic("it's a number or a name")]
+}
+
+test "every core row meets each equation as it's written" (kind: Kind, seed: u32) {
+  var rng = random.new(Int(seed) + 2)
+  width = 1 + rng.below(4)
+  var rows = samples.of_kind(kind, seed, 20 + rng.below(60), width)
+  offset = F64(10).powi(rng.below(10)) * rows[0][0]
+  (factors, constant) = (List.filled_by(width, _ => rng.normal()), rng.normal())
+  for edit row in rows {
+    row[0] += offset
+    row.push(constant + plain.total(List.filled_by(width, j => factors[j] * row[j])))
+  }
+
+  names = List.filled_by(width + 1, j => "x{j}")
+  report = find(rows, F64(rng.below(3)) / 10.0)
+  expect report.planes.any(plane => plane.column == width)
+  for plane in report.planes {
+    equation = plane.equation(names)
+    for row in report.core { expect miss(equation, rows[row]) <= plane.tolerance }
+  }
 }
