@@ -7,6 +7,8 @@ import ./matrix { Matrix, block_size }
 pub data Moments {
   units: List<F64>,
   mean: List<F64>,
+  // How far each column's farthest value is from its mean.
+  reach: List<F64>,
   // The columns of a triangle whose cross products are the covariance.
   root: List<List<F64>>,
 }
@@ -15,13 +17,21 @@ pub fn Moments.new(table: Matrix, rows: [Int]) -> Moments {
   require rows.size >= 2
 
   width = table.columns.size
-  var moments = Moments { units: [], mean: [], root: List.filled(width, List.filled(width, 0.0)) }
+  var moments = Moments {
+    units: [],
+    mean: [],
+    reach: [],
+    root: List.filled(width, List.filled(width, 0.0)),
+  }
+
   for column in table.columns {
     var values = rows.map(row => column[row])
     unit = unit_for(values)
     for edit value in values { value /= unit }
+    mean = mean_of(values)
     moments.units.push(unit)
-    moments.mean.push(mean_of(values))
+    moments.mean.push(mean)
+    moments.reach.push(reach_from(mean, values))
   }
 
   for block in rows.chunks(block_size) {
@@ -60,13 +70,18 @@ pub fn Moments.covariance(self, factor: F64) -> List<List<F64>> {
   }))
 }
 
-fn unit_for(values: [F64]) -> F64 {
+fn reach_from(origin: F64, values: [F64]) -> F64 {
   var largest = 0.0
   for value in values {
-    if value.abs() > largest { largest = value.abs() }
+    gap = (value - origin).abs()
+    if gap > largest { largest = gap }
   }
 
-  (_, exponent) = largest.frexp()
+  largest
+}
+
+fn unit_for(values: [F64]) -> F64 {
+  (_, exponent) = reach_from(0.0, values).frexp()
   F64(0.5).ldexp(exponent)
 }
 

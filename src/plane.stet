@@ -13,22 +13,22 @@ pub data Plane {
   tolerance: F64,
 }
 
-// Writes the equation to 12 digits, with a name for each column, as in "total = price + 2 * tax -
-// 5".
+// Writes the equation with a name for each column, as in "total = price + 2 * tax - 5". Nothing is
+// rounded here, since the tolerance holds only for these very numbers.
 pub fn Plane.equation(self, names: [Str]) -> Text {
   require names.size == @coefficients.size
 
   var sum = ""
   for column, coefficient in @coefficients {
     if column == @column or coefficient == 0.0 { continue }
-    size = rounded(coefficient.abs())
+    size = coefficient.abs()
     sum.add(sign_before(-coefficient, is_first: sum.is_empty()))
     sum.add(if size == 1.0 { "{names[column]}" } else { "{size} * {names[column]}" })
   }
 
   if @constant != 0.0 or sum.is_empty() {
     sum.add(sign_before(@constant, is_first: sum.is_empty()))
-    sum.add("{rounded(@constant.abs())}")
+    sum.add("{@constant.abs()}")
   }
 
   "{names[@column]} = {sum}"
@@ -41,14 +41,6 @@ fn sign_before(term: F64, is_first: Bool) -> Str {
     (false, true) => ""
     (false, false) => " + "
   }
-}
-
-// Rounds to 12 significant digits, so that 1.9999999999999998 is shown as 2.
-fn rounded(size: F64) -> F64 {
-  (digits, exponent) = size.decimal_digits() else return size
-  extra = max("{digits}".size - 12, 0)
-  step = Int(10).pow(extra)
-  F64.from_decimal((digits + step / 2) / step, exponent + extra)
 }
 
 pub fn is_finite(plane: Plane) -> Bool {

@@ -1,5 +1,6 @@
 // The shape of a core: the planes that it lies in, if any, and its spread within them.
 import math
+import ./digits
 import ./matrix { Matrix, add_scaled, block_size }
 import ./moments { Moments }
 import ./plane { Plane }
@@ -25,7 +26,7 @@ pub type Shape {
 }
 
 // A plane through the mean. Its normal is 1 at `column`, and otherwise 0 outside the free columns.
-type Constraint { column: Int, normal: List<F64>, rounding: F64, tolerance: F64 }
+type Constraint { column: Int, normal: List<F64>, rounding: F64, widest_gap: F64 = 0.0 }
 
 pub fn Shape.new(table: Matrix, rows: [Int]) -> Shape {
   var shape = Shape { moments: Moments(table, rows) }, basis = List<List<F64>>()
@@ -45,7 +46,7 @@ pub fn Shape.new(table: Matrix, rows: [Int]) -> Shape {
     }
   }
 
-  if shape.is_flat() { shape.widen_tolerances(table, rows) }
+  if shape.is_flat() { shape.measure_gaps(table, rows) }
   shape
 }
 
@@ -57,17 +58,25 @@ pub fn Shape.plane_count(self) -> Size { @constraints.size }
 pub fn Shape.planes(self) -> List<Plane> {
   claim result.is_empty() == not @is_flat()
 
-  units = @moments.units
-  @constraints.map(constraint => {
-    unit = units[constraint.column]
-    constant = math.dot(constraint.normal, @moments.mean)
-    Plane {
-      column: constraint.column,
-      coefficients: List.filled_by(units.size, j => constraint.normal[j] * unit / units[j]),
-      constant: if constant.abs() <= constraint.rounding { 0.0 } else { constant * unit },
-      tolerance: constraint.tolerance * unit,
-    }
+  @constraints.map(constraint => constraint.as_plane(@moments))
+}
+
+// Rounding is taken out of the equation's numbers, so that it doesn't pass for a factor or a
+// constant. That uses only part of the room that the core's rows leave within the tolerance.
+fn Constraint.as_plane(self, moments: Moments) -> Plane {
+  unit = moments.units[@column]
+  room = @tolerance() - @widest_gap - @rounding
+  per_term = room / 2.0 / F64(@normal.count(weight => weight != 0.0))
+  coefficients = List.filled_by(@normal.size, j => {
+    if j == @column or @normal[j] == 0.0 { return @normal[j] }
+    allowance = per_term / moments.reach[j]
+    digits.snapped(@normal[j] * unit / moments.units[j], allowance * unit / moments.units[j])
   })
+
+  // A column of one value has no rounding to take out.
+  allowance = min(@rounding / 2.0, moments.reach[@column]) * unit
+  constant = digits.shortest(math.dot(coefficients, moments.center()), allowance)
+  Plane { column: @column, coefficients, constant, tolerance: @tolerance() * unit }
 }
 
 // Returns the log of the covariance's determinant, which is minus infinity for a flat core.
@@ -184,21 +193,25 @@ fn Shape.constraint_for(self, column: Int, take normal: List<F64>, rounding: F64
     if normal[other].abs() * @moments.spread(other) <= rounding { normal[other] = 0.0 }
   }
 
-  Constraint { column, normal, rounding, tolerance: plane_margin * rounding }
+  Constraint { column, normal, rounding }
 }
 
-// Flatness is judged on average, so one row of a large core may miss by more than the margin.
-fn Shape.widen_tolerances(edit self, table: Matrix, core: [Int]) {
+fn Shape.measure_gaps(edit self, table: Matrix, core: [Int]) {
   for rows in core.chunks(block_size) {
     block = @moments.deviations(table, rows)
     for edit constraint in @constraints {
       (gaps, _) = constraint.gaps(block)
       for gap in gaps {
-        // The extra is for a constant that's shown as 0, and for the caller's own arithmetic.
-        constraint.tolerance = max(constraint.tolerance, gap.abs() + 2.0 * constraint.rounding)
+        constraint.widest_gap = max(constraint.widest_gap, gap.abs())
       }
     }
   }
+}
+
+// Flatness is judged on average, so one row of a large core may miss by more than the margin. The
+// extra is for what `as_plane` rounds off, and for the caller's own arithmetic.
+fn Constraint.tolerance(self) -> F64 {
+  max(plane_margin * @rounding, @widest_gap + 2.0 * @rounding)
 }
 
 // Returns how far each row of a block is from the plane, and the total size of that sum's terms.
@@ -216,9 +229,10 @@ simd fn Constraint.gaps(self, block: [List<F64>]) -> (List<F64>, List<F64>) {
 // Says which rows of a block are on the plane. One that's far along it is allowed more rounding.
 fn Constraint.holds(self, block: [List<F64>]) -> List<Bool> {
   (gaps, sizes) = @gaps(block)
+  tolerance = @tolerance()
 
   // With the allowance on the left, a row that overflowed gives a NaN, and so is off the plane.
-  List.filled_by(gaps.size, i => gaps[i].abs() - plane_margin * precision * sizes[i] <= @tolerance)
+  List.filled_by(gaps.size, i => gaps[i].abs() - plane_margin * precision * sizes[i] <= tolerance)
 }
 
 // Returns the typical error in a column: that of its values, and that of summing over the rows.
