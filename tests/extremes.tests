@@ -28,6 +28,19 @@ test "a true plane is reported, though one core row is ten billion times the res
   expect find(rows, 0.0).planes.map(plane => plane.equation(["a", "b"])) == ["b = 2 * a"]
 }
 
+test "fill values in the core don't make times that are hours apart pass for equal" {
+  var rows = samples.correlated(1, 100, 2, 0.5).map(row => row.map(value => 1.8e9 + 1e4 * value))
+  for edit row in rows[..11] { row = [1e20, 1e20] }
+  expect find(rows, 0.1) fails :swamped
+}
+
+test "a true plane is reported, though most balances are 0 but for rounding" {
+  var balances = samples.correlated(1, 100, 1, 0.0).flatten()
+  for edit balance in balances[..55] { balance = 0.1 + 0.2 - 0.3 }
+  report = find(balances.map(balance => copy [balance, 1.2 * balance][..]), 0.1)
+  expect report.planes.map(plane => plane.equation(["net", "gross"])) == ["gross = 1.2 * net"]
+}
+
 test "a covariance that would overflow or vanish is refused" {
   scale = each(1e160, 1e-160)
   rows = samples.correlated(2, 20, 2, 0.5).map(row => row.map(value => value * scale))
