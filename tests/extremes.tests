@@ -41,6 +41,31 @@ test "a true plane is reported, though most balances are 0 but for rounding" {
   expect report.planes.map(plane => plane.equation(["net", "gross"])) == ["gross = 1.2 * net"]
 }
 
+// Returns rows at any distance from 0, with one more fill value than a tenth of them.
+fn overfilled(edit rng: random.Rng, width: Size) -> List<List<F64>> {
+  (offset, fill) = (F64(10).powi(rng.below(10)), F64(10).powi(10 + rng.below(30)))
+  var rows =
+    samples.correlated(rng.below(1000), 50, width, 0.5).map(row => row.map(value => offset + value))
+  for edit row in rows[..6] { row = List.filled(width, fill) }
+  rows
+}
+
+test "fill values never give a plane to rows that have none, however far those are from 0" (
+  seed: u32,
+) {
+  var rng = random.new(seed)
+  width = 2 + rng.below(3)
+  report = find(overfilled(edit rng, width), 0.1) catch :swamped { return }
+  expect report.planes.is_empty()
+}
+
+test "a plane that every row obeys is reported, however their sizes differ" (seed: u32) {
+  var rng = random.new(seed)
+  factor = F64(11 + rng.below(90)) / 10.0
+  report = find(overfilled(edit rng, 1).map(row => row + [factor * row[0]]), 0.1)
+  expect report.planes.map(plane => plane.equation(["a", "b"])) == ["b = {factor} * a"]
+}
+
 test "a covariance that would overflow or vanish is refused" {
   scale = each(1e160, 1e-160)
   rows = samples.correlated(2, 20, 2, 0.5).map(row => row.map(value => value * scale))
