@@ -25,6 +25,7 @@
 - A core is flat when an equation holds to about 14 digits of its terms. Values that were rounded more than that make a thin core, with finite distances and no plane.
 - A plane's tolerance is about 1.6e-13 of the size of its terms, and up to 4e-12 for a million rows. It widens if a core row needs more. Any row may also miss by 1.6e-13 of its own terms, measured from the center.
 - An equation is written with exactly its plane's numbers. A coefficient that's within rounding of a round number is that number, and the constant has no more digits than the rows support.
+- A core is refused as swamped if a plane's tolerance is over a tenth of its terms' typical spread, unless the core's rows meet the equation to 12 digits of their own terms. A column that's 0 but for its fill values gives no such scale, so too many of those can still give a false plane, with a huge tolerance.
 - A core that's only just flat is kept, though the rows nearest to it may differ, if those would make a thin core.
 - Each plane gives one column in terms of earlier ones. That column gets no share of the distance of a row that's on the plane.
 - A column's share is the size of its term in the squared distance, over the total size of the terms. For a row that's off some planes, the terms are those of their equations, and each plane counts equally. A column with no share isn't listed.

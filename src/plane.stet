@@ -3,6 +3,9 @@ import math
 import ./matrix { Matrix }
 import ./robust
 
+// Numbers that differ by no more than this share of their size agree, but for rounding.
+const negligible = 1e-12
+
 // Says that the sum of `coefficients[j] * row[j]` is `constant`.
 pub data Plane {
   // The column that the equation determines. Its coefficient is 1, and those after it are 0.
@@ -48,20 +51,44 @@ pub fn is_finite(plane: Plane) -> Bool {
 }
 
 // Whether a row meets the equation as it's reported, in the table's own units.
-pub fn is_satisfied(plane: Plane, row: [F64]) -> Bool {
-  (math.dot(plane.coefficients, row) - plane.constant).abs() <= plane.tolerance
+pub fn is_satisfied(plane: Plane, row: [F64]) -> Bool { miss(plane, row) <= plane.tolerance }
+
+fn miss(plane: Plane, row: [F64]) -> F64 {
+  (math.dot(plane.coefficients, row) - plane.constant).abs()
 }
 
-// Whether the tolerance is so wide that the equation says nothing about a typical core row.
+// Whether the tolerance is so wide that it says nothing about a typical core row, and the rows
+// don't bear the equation out without it.
 pub fn is_swamped(plane: Plane, table: Matrix, core: [Int]) -> Bool {
-  var typical_terms = 0.0
+  var typical_size = 0.0, typical_spread = 0.0
   for j, column in table.columns {
     if plane.coefficients[j] == 0.0 { continue }
-    sizes = core.map(row => column[row].abs()).filter(size => size > 0.0)
-    if not sizes.is_empty() {
-      typical_terms += plane.coefficients[j].abs() * robust.median(sizes)
-    }
+    terms = core.map(row => plane.coefficients[j] * column[row])
+    size = typical_gap(0.0, terms)
+    typical_size += size
+
+    // In a column of one value and some fill values, the only gaps are those of the fill values.
+    typical_spread += min(size, typical_gap(robust.median(terms), terms))
   }
 
-  plane.tolerance > 0.1 * typical_terms
+  plane.tolerance > 0.1 * typical_spread
+    and relative_miss(plane, table, core, typical_size) > negligible
+}
+
+// Returns the median gap between an origin and the values that differ from it, or 0 if none do.
+fn typical_gap(origin: F64, values: [F64]) -> F64 {
+  gaps = values.map(value => (value - origin).abs()).filter(gap => gap > negligible * origin.abs())
+  if gaps.is_empty() { 0.0 } else { robust.median(gaps) }
+}
+
+// Returns the root mean square of the core's misses, each over the size of its own row's terms. A
+// row with smaller terms is taken to have `least_size`.
+fn relative_miss(plane: Plane, table: Matrix, core: [Int], least_size: F64) -> F64 {
+  misses = core.map(row => {
+    values = table.row(row)
+    size = math.sum_of_pairs(plane.coefficients, values, (factor, value) => (factor * value).abs())
+    miss(plane, values) / max(size, least_size)
+  })
+
+  matrix.length(misses) / F64(core.size).sqrt()
 }

@@ -34,6 +34,12 @@ test "fill values in the core don't make times that are hours apart pass for equ
   expect find(rows, 0.1) fails :swamped
 }
 
+test "nor do they tie a column of one value to another column" {
+  var rows = samples.correlated(1, 100, 1, 0.0).map(row => row + [5.0])
+  for edit row in rows[..11] { row = [1e20, 1e20] }
+  expect find(rows, 0.1) fails :swamped
+}
+
 test "a true plane is reported, though most balances are 0 but for rounding" {
   var balances = samples.correlated(1, 100, 1, 0.0).flatten()
   for edit balance in balances[..55] { balance = 0.1 + 0.2 - 0.3 }
