@@ -162,3 +162,10 @@ test "fill values stay out of the core, though they line up with many good rows"
   expect plain.are_near(report.center, plain.mean(ratings), 1e-13)
   expect report.outliers.map(outlier => outlier.row) == samples.first_rows(6)
 }
+
+test "fill values in a column of one value don't drag the center away" {
+  value = each(5.0, 0.0)
+  var rows = samples.correlated(each(0..10), 100, 9, 0.5).map(row => row + [value])
+  for edit row in rows[..25] { row[9] = 9.97e36 }
+  expect find(rows, 0.25).center[9] == value
+}
