@@ -152,6 +152,37 @@ test "nor when just over half of a column is 0, but for rounding" (seed: u32) {
   expect find(rows, 0.25).core[0] >= wild_count
 }
 
+// Adds a column of one value, and makes that value wild in the first rows.
+fn with_spoiled_constant(
+  rows: [List<F64>],
+  value: F64,
+  wild_count: Size,
+  edit rng: random.Rng,
+) -> List<List<F64>> {
+  var added = List<List<F64>>.filled(rows.size, [value])
+  make_wild(edit added[..wild_count], edit rng)
+  at = rng.below(rows[0].size + 1)
+  List.filled_by(rows.size, row => rows[row][..at] + added[row] + rows[row][at..])
+}
+
+test "nor when the wild values are in a column of one value, in any kind of table" (
+  kind: samples.Kind,
+  seed: u32,
+) {
+  var rng = random.new(Int(seed) + 2)
+  (width, wild_count, value) = (1 + rng.below(8), 1 + rng.below(16), F64(1 + rng.below(9)))
+  rows = with_spoiled_constant(samples.of_kind(kind, seed, 40, width), value, wild_count, edit rng)
+  expect find(rows, 0.4).core[0] >= wild_count
+}
+
+// Nothing tells such a column from a yes/no one, so this needs good rows that are all near.
+test "nor when they're in a column of zeros, beside normal ones" (seed: u32) {
+  var rng = random.new(Int(seed) + 2)
+  (width, wild_count) = (1 + rng.below(8), 1 + rng.below(16))
+  rows = with_spoiled_constant(samples.correlated(seed, 40, width, 0.5), 0.0, wild_count, edit rng)
+  expect find(rows, 0.4).core[0] >= wild_count
+}
+
 // With the seven pairs that agree, the fill values make a flat majority on the line a = b.
 test "fill values stay out of the core, though they line up with many good rows" {
   fill = each(-9999.0, -9_999_999.0, 9.97e36)
