@@ -1,0 +1,25 @@
+// Tight clumps that stand out in one column of many.
+import outliers { find }
+import ../src/samples
+
+// Returns normal rows, whose first ones are a tight clump that's moved along one column.
+fn with_moved_clump(
+  seed: Int,
+  width: Size,
+  clump_size: Size,
+  column: Int,
+  shift: F64,
+) -> List<List<F64>> {
+  var rows = samples.correlated(seed, 200, width, 0.5)
+  for edit row in rows[..clump_size] {
+    for edit value in row { value *= 0.1 }
+    row[column] += shift
+  }
+
+  rows
+}
+
+test "a clump that's ten standard deviations out in one column is flagged" {
+  report = find(with_moved_clump(each(0..3), 10, 60, 0, 10.0), 0.45)
+  expect report.outliers.map(outlier => outlier.row).first_items(60) == samples.first_rows(60)
+}
