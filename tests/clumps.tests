@@ -1,5 +1,6 @@
 // Tight clumps that stand out in one column of many.
 import outliers { find }
+import random
 import ../src/samples
 
 // Returns normal rows, whose first ones are a tight clump that's moved along one column.
@@ -22,4 +23,12 @@ fn with_moved_clump(
 test "a clump that's ten standard deviations out in one column is flagged" {
   report = find(with_moved_clump(each(0..3), 10, 60, 0, 10.0), 0.45)
   expect report.outliers.map(outlier => outlier.row).first_items(60) == samples.first_rows(60)
+}
+
+test "no clump of up to a third of the rows gets into the core from that far out" (seed: u32) {
+  var rng = random.new(Int(seed) + 2)
+  (width, clump_size) = (1 + rng.below(12), 1 + rng.below(66))
+  shift = (10.0 + 10.0 * rng.float()).copysign(rng.normal())
+  rows = with_moved_clump(seed, width, clump_size, rng.below(width), shift)
+  expect find(rows, F64(34 + rng.below(12)) / 100.0).core[0] >= clump_size
 }
