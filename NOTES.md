@@ -2,6 +2,7 @@
 
 ## Open questions
 - **Is the tightest core always the one with the least determinant?** With many columns, that core often holds the very clump that the spec wants exposed. So one start's refined core is passed over if another's finds its rows over 1.5 times as far, in total squared distance, as it finds the other's. Among the rest, the least determinant wins. Only cores whose planes determine the same columns are compared in these ways, and one with more planes always wins.
+- **Should a fill value be known by its size alone?** Units don't matter to the package, so a column of zeros and fill values looks just like a yes/no column. One start leaves out the rows that aren't 0, ahead of all but far ones. But with another yes/no column, or long tails, the fill values can still get in and move the center. The alternative is to let the caller name the fill values.
 - **May half of the rows be bad?** The spec speaks of a majority, so a bad share of 0.5 or more is refused.
 - **What is the cutoff?** The spec doesn't say. The caller may give a distance or a rate of false alarms, and the default is a rate of 2.5%.
 - **What is a distance from a flat core?** A row off the plane is infinitely far, and a row on it is measured within the plane.
@@ -13,7 +14,7 @@
 3. A row is flagged exactly when its distance passes the cutoff.
 4. A core that lies flat in a plane is reported with that plane's equation, and every core row satisfies it.
 5. The center, the covariance and the distances all describe the core that is reported.
-6. Wild rows within the bad share can't drag the center away just by being large, as long as the core is bigger than their number plus that of the columns.
+6. Wild rows within the bad share can't drag the center away just by being large, as long as the core is bigger than their number plus that of the columns. A column that's 0 in every good row is an exception, as the open questions say.
 
 ## Other rules
 - When rows tie for the last place in the core, the earlier ones get it. Row order can also matter above 2,000 rows, where one start uses a sample.

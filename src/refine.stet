@@ -4,8 +4,7 @@ import parallel
 import ./core { is_core }
 import ./matrix { Matrix }
 import ./shape { Shape }
-import ./starts { Start }
-import ./wild
+import ./starts
 
 // Two cores of clean rows find each other about equally far. In simulations they reached this ratio
 // only now and then, in short tables, while a hidden clump typically gave 2 to 8.
@@ -24,10 +23,7 @@ pub fn tightest(table: Matrix, count: Size) -> Refined {
   claim result.is_sound(table, count)
   claim not can_tighten(table, result.rows)
 
-  scores = starts.standardize(table)
-  wild_rows = wild.rows(table, count)
-  var candidates =
-    parallel.map(Start.all, start => refine(table, start.guess(scores, wild_rows), count))
+  var candidates = parallel.map(starts.guesses(table, count), guess => refine(table, guess, count))
   candidates.swap_remove(choose(candidates))
 }
 

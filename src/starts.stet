@@ -1,10 +1,12 @@
 // First guesses at which rows are central, after the DetMCD method of Hubert, Rousseeuw and
 // Verdonck (2012). Each is fooled by a different kind of bad row, and none uses random numbers.
+import parallel
 import ./eigen
 import ./matrix { Matrix }
 import ./robust
+import ./wild
 
-pub type Start =
+type Start =
   // Ignores how the columns relate.
   | ball
   // The correlation after each score is squashed to between -1 and 1.
@@ -21,8 +23,23 @@ pub type Start =
 // The pairwise start takes two medians for each pair of columns, so it samples a longer table.
 const pairwise_sample_size = 2000
 
+// Returns each start's guess at how far out the rows are, and then one by their farthest values.
+pub fn guesses(table: Matrix, count: Size) -> List<List<F64>> {
+  scores = standardize(table)
+  var all = parallel.map(Start.all, start => start.guess(scores))
+  all.push(wild.guess(table, count))
+
+  // If most rows tie along an axis, its spread is just rounding. The good rows that don't tie would
+  // then seem farther than wild ones that do.
+  for row in wild.rows(table, count) {
+    for edit guess in all { guess[row] = F64.infinity() }
+  }
+
+  all
+}
+
 // Puts the columns on one scale, so that their units don't matter.
-pub fn standardize(table: Matrix) -> Matrix {
+fn standardize(table: Matrix) -> Matrix {
   claim result.row_count == table.row_count
 
   Matrix(table.row_count, table.columns.map(column => robust.scores(column)))
@@ -30,7 +47,7 @@ pub fn standardize(table: Matrix) -> Matrix {
 
 // Guesses each row's squared distance. Only the axes of the start's scatter are used, and the
 // center and spread along each axis come from medians.
-pub fn Start.guess(self, scores: Matrix, wild_rows: [Int]) -> List<F64> {
+fn Start.guess(self, scores: Matrix) -> List<F64> {
   claim result.size == scores.row_count
 
   var distances = List.filled(scores.row_count, 0.0)
@@ -40,9 +57,6 @@ pub fn Start.guess(self, scores: Matrix, wild_rows: [Int]) -> List<F64> {
     add_squares(edit distances, robust.scores(positions))
   }
 
-  // If most rows tie along an axis, its spread is just rounding. The good rows that don't tie would
-  // then seem farther than wild ones that do.
-  for row in wild_rows { distances[row] = F64.infinity() }
   distances
 }
 

@@ -3,7 +3,7 @@ import ./samples
 
 // No row is marked as wild here, so each start has to cope by itself.
 fn first_core(start: Start, rows: [List<F64>], count: Size) -> List<Int> {
-  core.nearest(start.guess(standardize(Matrix.of_rows(rows)), []), count)
+  core.nearest(start.guess(standardize(Matrix.of_rows(rows))), count)
 }
 
 test "no start takes in wild rows, even when nearly half are wild" {

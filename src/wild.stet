@@ -1,4 +1,4 @@
-// Finds the rows that are too large for any start to take.
+// Sizes up rows by their values one at a time, and finds those too large for any start to take.
 import parallel
 import sorted
 import ./matrix { Matrix }
@@ -7,14 +7,16 @@ import ./robust
 // This is well past the tail of a skewed column, so that an ordinary table has no wild rows.
 const wild_ratio = 1000.0
 
+// A value counts as at least this large if it differs from one that a whole core could share. That
+// puts its row after the ordinary ones, but before those that are far out.
+const stray_size = 10.0
+
 // Returns the rows that are far larger than a core of `count` rows has any need to take. A row's
 // size is that of its farthest value, in its column's scale.
 pub fn rows(table: Matrix, count: Size) -> List<Int> {
   var sizes = List.filled(table.row_count, 0.0)
   for j, scale in parallel.map(table.columns, column => scale_of(column, count)) {
-    for row, value in table.columns[j] {
-      sizes[row] = max(sizes[row], half_gap(value, scale.center) / scale.unit)
-    }
+    for row, value in table.columns[j] { sizes[row] = max(sizes[row], scale.size_of(value)) }
   }
 
   limit = wild_ratio * reach(sizes, count)
@@ -26,7 +28,28 @@ pub fn rows(table: Matrix, count: Size) -> List<Int> {
   found
 }
 
-data Scale { center: F64, unit: F64 }
+// Guesses how far out each row is by its farthest values. In a sum of squares, a tight clump that's
+// central in many columns could make up for being far out in one. Taking just the farthest value
+// would leave many ties, which the rows' order would settle.
+pub fn guess(table: Matrix, count: Size) -> List<F64> {
+  claim result.size == table.row_count
+
+  var totals = List.filled(table.row_count, 0.0)
+  for j, scale in parallel.map(table.columns, column => scale_of(column, count)) {
+    for row, value in table.columns[j] {
+      var size = scale.size_of(value)
+      if scale.is_shared and size > 0.0 { size = max(size, stray_size) }
+      totals[row] += size.powi(8)
+    }
+  }
+
+  totals
+}
+
+// `is_shared` says that a whole core could have the center as its value.
+data Scale { center: F64, unit: F64, is_shared: Bool }
+
+fn Scale.size_of(self, value: F64) -> F64 { half_gap(value, @center) / @unit }
 
 // The unit is how far a core has to reach from the median. A median deviation wouldn't do, since
 // it's only rounding if just over half of the values agree, and all of the others would then look
@@ -34,8 +57,12 @@ data Scale { center: F64, unit: F64 }
 fn scale_of(column: [F64], count: Size) -> Scale {
   center = robust.median(column)
   gaps = column.map(value => half_gap(value, center))
-  least_gap = gaps.filter(gap => gap > 0.0).min() else 1.0
-  Scale { center, unit: max(reach(gaps, count), least_gap) }
+  needed = reach(gaps, count)
+  if needed > 0.0 { return Scale { center, unit: needed, is_shared: false } }
+
+  // Every gap may be a fill value's, so the center's own gap from 0 counts as one.
+  least_gap = (gaps + [half_gap(center, 0.0)]).filter(gap => gap > 0.0).min() else 1.0
+  Scale { center, unit: least_gap, is_shared: true }
 }
 
 // Halves can't overflow.

@@ -11,3 +11,9 @@ test "each column has its own scale, even one that's mostly or wholly one value"
 
   expect rows(table, 3) == [4]
 }
+
+test "a row that leaves a shared value is guessed to be past the ordinary ones, but not the far ones" {
+  guessed =
+    guess(Matrix(6, [[0.0, 1.0, -1.0, 3.0, 0.0, -999.0], [0.0, 0.0, 0.0, 0.0, 1.0, 0.0]]), 4)
+  expect guessed[3] < guessed[4] < guessed[5]
+}
