@@ -24,3 +24,10 @@ test "the cutoff is finite and falls as the rate rises, down to the smallest tab
     }
   }
 }
+
+// Hotelling's T-squared, from a covariance with m degrees of freedom, has a closed form here.
+test "with two dimensions, the cutoff leaves just the rate in Hotelling's tail" {
+  short = Calibration { row_count: 20, core_size: each(11, 15, 19), dimensions: 2 }
+  (rate, m) = (each(0.001, 0.025, 0.3), short.degrees_of_freedom() + 1.0)
+  expect (1.0 + short.cutoff(rate).powi(2) / m).pow((1.0 - m) / 2.0).is_near(rate, 1e-10)
+}

@@ -27,3 +27,9 @@ test "the pairwise start samples all of a long table, and not just the bad rows 
   rows = samples.with_clump(3, 4 * pairwise_sample_size, 2, 3 * pairwise_sample_size / 4)
   expect pairwise_scatter(standardize(Matrix.of_rows(rows)))[0][1] > 0.0
 }
+
+test "the ranks start sees only the order of each column's values" {
+  rows = samples.correlated(4, 50, 3, 0.5)
+  stretched = rows.map(row => row.map(value => value.exp()))
+  expect Start.ranks.scatter(Matrix.of_rows(stretched)) == Start.ranks.scatter(Matrix.of_rows(rows))
+}

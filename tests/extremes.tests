@@ -47,6 +47,13 @@ test "a true plane is reported, though most balances are 0 but for rounding" {
   expect report.planes.map(plane => plane.equation(["net", "gross"])) == ["gross = 1.2 * net"]
 }
 
+test "and though most prices are one value but for rounding, and one is a million" {
+  var prices = List.filled_by(100, row => 0.3 * (1.0 + F64(row % 7) * F64.epsilon()))
+  prices[0] = 1e6
+  report = find(prices.map(price => copy [price, price + 1.0 / 3.0][..]), 0.0)
+  expect report.planes.size == 1
+}
+
 // Returns rows at any distance from 0, with one more fill value than a tenth of them.
 fn overfilled(edit rng: random.Rng, width: Size) -> List<List<F64>> {
   (offset, fill) = (F64(10).powi(rng.below(10)), F64(10).powi(10 + rng.below(30)))
@@ -84,6 +91,12 @@ test "a plane whose coefficient would vanish is refused, and not reported with a
   values = samples.correlated(1, 20, 1, 0.0).flatten()
   expect find(values.map(value => copy [value * large, value * small][..]), 0.2) fails :out_of_range
   expect find(values.map(value => copy [value, value * small][..]), 0.2).planes.size == 1
+}
+
+test "so is one whose coefficient would overflow, though the covariance fits" {
+  rows = samples.correlated(1, 20, 2, 0.0)
+    .map(row => copy [1e-150 * row[0], 1e-150 * row[0] + 1e-160 * row[1], 1e150 * row[1]][..])
+  expect find(rows + [[0.0, 0.0, 0.0]], 0.0) fails :out_of_range
 }
 
 const awkward = [0.0, -0.0, 5e-324, 1e-200, 0.3, 0.1 + 0.2, 1e15, -1e150, 1.7e308, -1.7e308]

@@ -61,6 +61,12 @@ test "a tolerance that has to widen for one core row goes little further" {
   expect 3e-13 <= find(rows, 0.0).planes[0].tolerance <= 3.5e-13
 }
 
+test "a long table's tolerance allows for the rounding of its sums" {
+  rows = samples.correlated(1, 10_000, 1, 0.0).map(row => row + [0.7 * row[0]])
+  plane = find(rows, 0.0).planes[0]
+  expect 5e-13 <= plane.tolerance / plain.size_of_terms(plane.coefficients, rows) <= 5.3e-13
+}
+
 test "a core is flat if it holds to more than 14 digits, and thin if it holds to 13" {
   seed = each(0..10)
   expect find(samples.near_a_plane(seed, 5e-15), 0.25).planes.size == 1
