@@ -1,10 +1,12 @@
 # Notes
 
 ## Open questions
+- **Should the columns "contributing most" be those most likely to be wrong?** A share is now the column's term in the squared distance, which is 0 at the column's center. With five closely related columns, four of them high and one replaced by an ordinary value, that one came first in 34 of 184 flagged rows, which is no better than chance. Ranking by how far the distance falls when a column is left out put it first in 183, but those amounts aren't parts of one total.
 - **Is the tightest core always the one with the least determinant?** With many columns, that core often holds the very clump that the spec wants exposed. So one start's refined core is passed over if another's finds its rows over 1.5 times as far, in total squared distance, as it finds the other's. Among the rest, the least determinant wins. Only cores whose planes determine the same columns are compared in these ways, and one with more planes always wins.
-- **Should a fill value be known by its size alone?** Units don't matter to the package, so a column of zeros and fill values looks just like a yes/no column. One start leaves out the rows that aren't 0, ahead of all but far ones. But with another yes/no column, or long tails, the fill values can still get in and move the center. The alternative is to let the caller name the fill values.
+- **Should a fill value be known by its size alone?** Units don't matter to the package, so a column of zeros and fill values looks just like a yes/no column. One start leaves out the rows that aren't 0, ahead of all but far ones. But with another yes/no column, or long tails, the fill values can still get in and move the center. So can a small one such as -999, which isn't wild beside ratings of 1 to 5, if it makes a flat majority with some good rows. The alternative is to let the caller name the fill values.
 - **May half of the rows be bad?** The spec speaks of a majority, so a bad share of 0.5 or more is refused.
 - **What is the cutoff?** The spec doesn't say. The caller may give a distance or a rate of false alarms, and the default is a rate of 2.5%.
+- **Should refinement stop early?** It runs until no step tightens the core, which can take thousands of steps if the rows are evenly spread. A least gain for each step would save that time, but the core would no longer be the rows nearest to it.
 - **What is a distance from a flat core?** A row off the plane is infinitely far, and a row on it is measured within the plane.
 - **Is a core with no more rows than columns flat?** Any such rows lie in a plane, which says nothing about them, so the input is refused.
 
@@ -21,12 +23,12 @@
 - No start takes a wild row, which is one over 1,000 times as far from the columns' medians as a core has to reach. That holds even if it would make a flat core with some good rows.
 - The center and covariance come from the core alone, with no later refit to the unflagged rows.
 - The covariance is scaled as if the rows outside the core were a normal distribution's tails. The more of them are really bad, the wider it errs, and the fewer the false alarms.
-- The cutoff for a rate allows for the table's size, so it's above the chi-squared one in a short table. At 2.5%, simulated clean tables of 10 to 2,000 rows and 1 to 50 columns had 0.7% to 3% flagged, but 11% with a core of 55 rows in 50 columns. A rate above the bad share can fall well short there: 50% flagged 24% of 100 rows in 20 columns.
+- The cutoff for a rate allows for the table's size, so it's above the chi-squared one in a short table. At 2.5%, simulated clean tables of 10 to 2,000 rows and 1 to 50 columns had 0.7% to 3% flagged, but 5% with a core of 12 rows in 10 columns, and 11% with a core of 55 rows in 50 columns. A rate above the bad share can fall well short there: in 100 rows of 20 columns, 50% flagged 24% with a bad share of 0.25, and 10% flagged 2% with one of 0.02.
 - A core row is flagged like any other if it's past the cutoff.
 - A core is flat when an equation holds to about 14 digits of its terms. Values that were rounded more than that make a thin core, with finite distances and no plane.
 - A plane's tolerance is about 1.6e-13 of the size of its terms, and up to 4e-12 for a million rows. It widens if a core row needs more. Any row may also miss by 1.6e-13 of its own terms, measured from the center.
 - An equation is written with exactly its plane's numbers. A coefficient that's within rounding of a round number is that number, and the constant has no more digits than the rows support.
 - A core is refused as swamped if a plane's tolerance is over a tenth of its terms' typical spread, unless the core's rows meet the equation to 12 digits of their own terms. A column that's 0 but for its fill values gives no such scale, so too many of those can still give a false plane, with a huge tolerance.
 - A core that's only just flat is kept, though the rows nearest to it may differ, if those would make a thin core.
-- Each plane gives one column in terms of earlier ones. That column gets no share of the distance of a row that's on the plane.
+- Each plane gives one column in terms of earlier ones that no plane determines, and has to hold to 14 digits in that form. So after `end = start + wait`, with large times, `elapsed = end - start` is missed. A plane's column gets no share of the distance of a row that's on the plane.
 - A column's share is the size of its term in the squared distance, over the total size of the terms. For a row that's off some planes, the terms are those of their equations, and each plane counts equally. A column with no share isn't listed.
