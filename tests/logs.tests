@@ -1,5 +1,8 @@
 // Logs whose small columns are tied to large times, and so carry those times' rounding.
 import outliers { Report, find }
+import random
+import ../src/plain
+import ../src/samples
 
 const names = ["start", "wait", "end", "elapsed"]
 
@@ -35,4 +38,109 @@ test "a tiny, unrelated column isn't taken for the times' rounding" {
   report = find(rows, 0.1)
   expect report.equations() == ["end = start + wait"]
   expect report.outliers.is_empty()
+}
+
+// Ways to work out more columns from a start, a wait and some work.
+table Recipe | plane_count: Int {
+  elapsed    | 2
+  minutes    | 2
+  millis     | 2
+  billed     | 3
+  chained    | 3
+  two_ends   | 3
+  net_work   | 2
+}
+
+fn Recipe.row(self, start: F64, wait: F64, work: F64) -> List<F64> {
+  end = start + wait
+  match self {
+    :elapsed => [start, wait, work, end, end - start]
+    :minutes => [start, wait, work, end, end / 60.0 - start / 60.0]
+    :millis => [start, wait, work, end, 1000.0 * end - 1000.0 * start]
+    :billed => [start, wait, work, end, end - start, 0.7 * wait]
+    :chained => [start, wait, work, end, end + work, end + work - start]
+    :two_ends => [start, wait, work, end, start + work, start + work - end]
+    :net_work => [start, wait, work, end + work, end + work - start - wait]
+  }
+}
+
+// Draws the times' size and spread, how many values are whole, and the columns' order. Some logs
+// have one very long wait.
+fn drawn_log(recipe: Recipe, edit rng: random.Rng) -> List<List<F64>> {
+  first = (1.0 + 9.0 * rng.float()) * F64(10).powi(4 + rng.below(9))
+  span = min(first, F64(10).powi(3 + rng.below(10)))
+  whole_share = [0.0, 0.0, 0.9][rng.below(3)]
+  var rows = List.filled_by(30 + rng.below(60), row => {
+    extra = if row == 0 and rng.chance(0.5) { F64(10).powi(rng.below(8)) } else { 0.0 }
+    places = if rng.chance(whole_share) { 0 } else { 1 }
+    start = (first + span * rng.float()).round_to(places)
+    wait = (extra + 5.0 + 10.0 * rng.float()).round_to(places)
+    recipe.row(start, wait, (40.0 * rng.float()).round_to(places))
+  })
+
+  var order = samples.first_rows(rows[0].size)
+  rng.shuffle(edit order)
+  rows.map(row => order.map(column => row[column]))
+}
+
+test "rows that obey some equations but for rounding get just those planes, and are all on them" (
+  recipe: Recipe,
+  seed: u32,
+) {
+  var rng = random.new(seed)
+  rows = drawn_log(recipe, edit rng)
+  report = find(rows, F64(rng.below(5)) / 10.0)
+  expect report.planes.size == recipe.plane_count
+  expect report.distances.all(distance => distance.is_finite())
+}
+
+// In this log the rounding happens to be a linear function of the start and the wait, in most rows.
+test "every row meets both planes' tolerances, whatever the columns' order" {
+  var order = samples.first_rows(4)
+  for at in 0..3 { order.swap(at, each(at..4)) }
+  rows = steady_log()[..each(30, 40)].map(row => order.map(column => row[column]))
+  report = find(rows, 0.1)
+  expect report.planes.size == 2 and report.outliers.is_empty()
+  for plane in report.planes {
+    expect plane.coefficients.all(factor => factor == 0.0 or factor.abs() == 1.0)
+    expect plane.constant == 0.0 and plane.tolerance < 1e-3
+    for row in rows {
+      terms = List.filled_by(4, j => plane.coefficients[j] * row[j])
+      expect plain.total(terms).abs() <= plane.tolerance
+    }
+  }
+}
+
+test "a row with a far later start, or a far longer wait, is still on both planes" {
+  far = each(entry(1.8e12, 7.3), entry(1.8e15, 7.3), entry(1.8e9, 3600.3), entry(1.8e9, 1e7 + 0.3))
+  report = find(steady_log() + [far], 0.1)
+  expect report.planes.size == 2 and report.distances.all(distance => distance.is_finite())
+}
+
+test "a log isn't refused as swamped, though most waits are little more than the times' rounding" {
+  var rng = random.new(1)
+  rows = List.filled_by(
+    40,
+    i => entry(1.8e15 + 1e6 * rng.float(), (if i < 30 { 10.0 } else { 1e4 }) * rng.float()),
+  )
+  report = find(rows, 0.1)
+  expect report.planes.size == 2 and report.distances.all(distance => distance.is_finite())
+}
+
+test "an equation that's free of the times' rounding is still held to its own digits" {
+  places = each(0, 1)
+  var rows = steady_log().map(row => entry(row[0], row[1].round_to(places)))
+  for edit row in rows { row[3] = 2.0 * row[1] }
+  rows[7][3] += 1e-5
+  report = find(rows, 0.1)
+  expect report.planes.size == 2 and report.planes[1].tolerance < 1e-11
+  expect report.outliers.map(outlier => (outlier.row, outlier.distance)) == [(7, F64.infinity())]
+}
+
+test "a second clock that differs by more than the times' rounding gets no plane" (seed: u32) {
+  var rng = random.new(seed)
+  (noise, at) = (F64(10).powi(-1 - rng.below(4)), rng.below(4))
+  var rows = steady_log().map(row => copy row[..3])
+  for edit row in rows { row.insert(at, row[1] + noise * rng.normal()) }
+  expect find(rows, 0.1).planes.size == 1
 }
