@@ -14,7 +14,7 @@
 1. The core holds exactly the stated number of my rows, and none of them twice.
 2. Refinement never increases the core's covariance determinant beyond rounding.
 3. A row is flagged exactly when its distance passes the cutoff.
-4. A core that lies flat in a plane is reported with that plane's equation, and every core row satisfies it.
+4. A core that lies flat in a plane is reported with that plane's equation, and every core row satisfies it. A row that obeys the planes but for rounding isn't put off them.
 5. The center, the covariance and the distances all describe the core that is reported.
 6. Wild rows within the bad share can't drag the center away just by being large, as long as the core is bigger than their number plus that of the columns. A column that's 0 in every good row is an exception, as the open questions say.
 
@@ -26,9 +26,11 @@
 - The cutoff for a rate allows for the table's size, so it's above the chi-squared one in a short table. At 2.5%, simulated clean tables of 10 to 2,000 rows and 1 to 50 columns had 0.7% to 3% flagged, but 5% with a core of 12 rows in 10 columns, and 11% with a core of 55 rows in 50 columns. A rate above the bad share can fall well short there: in 100 rows of 20 columns, 50% flagged 24% with a bad share of 0.25, and 10% flagged 2% with one of 0.02.
 - A core row is flagged like any other if it's past the cutoff.
 - A core is flat when an equation holds to about 14 digits of its terms. Values that were rounded more than that make a thin core, with finite distances and no plane.
-- A plane's tolerance is about 1.6e-13 of the size of its terms, and up to 4e-12 for a million rows. It widens if a core row needs more. Any row may also miss by 1.6e-13 of its own terms, measured from the center.
+- A plane's tolerance is about 1.6e-13 of the size of its terms, and up to 4e-12 for a million rows. It widens if a core row needs more. Any row may also miss by 1.6e-13 of its own terms, measured from the center, or by as much as the core's rounding could have tilted the plane that far out.
 - An equation is written with exactly its plane's numbers. A coefficient that's within rounding of a round number is that number, and the constant has no more digits than the rows support.
 - A core is refused as swamped if a plane's tolerance is over a tenth of its terms' typical spread, unless the core's rows meet the equation to 12 digits of their own terms. A column that's 0 but for its fill values gives no such scale, so too many of those can still give a false plane, with a huge tolerance.
 - A core that's only just flat is kept, though the rows nearest to it may differ, if those would make a thin core.
-- Each plane gives one column in terms of earlier ones that no plane determines, and has to hold to 14 digits in that form. So after `end = start + wait`, with large times, `elapsed = end - start` is missed. A plane's column gets no share of the distance of a row that's on the plane.
+- Each plane gives one column in terms of earlier ones that no plane determines. So after `end = start + wait`, `elapsed = end - start` reads `elapsed = wait`. A plane's column gets no share of the distance of a row that's on the plane.
+- Such a plane is allowed the last bit of the large columns, so its tolerance is about 6e-6 with times near 1.8e9. That's only if the core needs it or some row of the table shows that rounding, so an exact `cost = 2 * wait` keeps its own tolerance. A plane that's widened in this way is never the one that's swamped, and a row may miss it by a sixteenth of its tolerance more for each standard deviation that the row is out.
+- Rounding that's carried in this way explains at most 1/256 of a column's spread. None is carried to a wait that varies only past the times' 14th digit, since it isn't in their equation.
 - A column's share is the size of its term in the squared distance, over the total size of the terms. For a row that's off some planes, the terms are those of their equations, and each plane counts equally. A column with no share isn't listed.

@@ -158,11 +158,19 @@ pub fn find(rows: [List<F64>], bad_share: F64, cutoff: Cutoff = :false_alarm_rat
   }
 
   if not report.is_in_range(best.shape.free_columns) { fail :out_of_range }
-  if report.planes.any(each => plane.is_swamped(each, table, report.core)) { fail :swamped }
+  if report.is_swamped(table, best.shape) { fail :swamped }
 
   // A coefficient can underflow on its way to the table's units, which leaves a false equation.
   if not report.is_core_on_planes(rows) { fail :out_of_range }
   report
+}
+
+// A tolerance that's carried from another plane is judged there, beside the terms that it comes
+// from.
+fn Report.is_swamped(self, table: Matrix, shape: Shape) -> Bool {
+  @planes.any(
+    each => not shape.has_carried_noise(each.column) and plane.is_swamped(each, table, @core)
+  )
 }
 
 fn Report.is_core_on_planes(self, rows: [List<F64>]) -> Bool {

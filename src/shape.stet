@@ -3,14 +3,16 @@ import math
 import ./digits
 import ./matrix { Matrix, add_scaled, block_size }
 import ./moments { Moments }
+import ./noise { precision }
 import ./plane { Plane }
-
-// Values are trusted to 14 digits, which allows for some arithmetic and a trip through a CSV file.
-const precision = 1e-14
 
 // A row has to miss a plane by this many times the rounding that a flat core may have. Otherwise a
 // core that was only just flat would put many good rows off its plane.
 const plane_margin = 16.0
+
+// Noise that's carried from another plane explains at most this share of a column's spread.
+// Otherwise columns that are only correlated could pass for a plane.
+const max_carried_share = 1.0 / 256.0
 
 // A free column has some thickness. A NaN would compare as no tighter, and quietly end refinement.
 type LogVolume = F64 where it.is_finite()
@@ -23,36 +25,89 @@ pub type Shape {
   constraints: List<Constraint> = [],
   // The rows of the Cholesky factor of the free columns' covariance, each up to its diagonal.
   factor: List<List<F64>> = [],
+  // The diagonal of the inverse of that covariance, with 0 for a column that isn't free.
+  inverse_variances: List<F64>,
 }
 
 // A plane through the mean. Its normal is 1 at `column`, and otherwise 0 outside the free columns.
-type Constraint { column: Int, normal: List<F64>, rounding: F64, widest_gap: F64 = 0.0 }
+type Constraint {
+  column: Int,
+  normal: List<F64>,
+  rounding: F64,
+  // How much of that rounding may really be in the core, and the share of a weight that it leaves
+  // in doubt.
+  noise: F64,
+  doubt: F64,
+  // Whether the rounding comes from larger columns that aren't in the equation.
+  is_carried: Bool = false,
+  widest_gap: F64 = 0.0,
+}
 
 pub fn Shape.new(table: Matrix, rows: [Int]) -> Shape {
-  var shape = Shape { moments: Moments(table, rows) }, basis = List<List<F64>>()
-  rounding = List.filled_by(table.columns.size, j => rounding_of(shape.moments, j, rows.size))
+  moments = Moments(table, rows)
+  rounding = List.filled_by(table.columns.size, j => rounding_of(moments, j, rows.size))
+  var shape = Shape.fit(table, moments, rounding, List.filled(rounding.size, 0.0))
+  if not shape.is_flat() { return shape }
+
+  // One plane's rounding can hide another plane, or bend it.
+  shape = Shape.fit(table, moments, rounding, noise.carried(moments, rounding))
+  shape.measure_gaps(table, rows)
+  shape
+}
+
+// `rounding` is each column's own, and `carried` is what it may have from larger columns.
+fn Shape.fit(table: Matrix, moments: Moments, rounding: [F64], carried: [F64]) -> Shape {
+  var shape = Shape { moments, inverse_variances: List.filled(rounding.size, 0.0) }
+  var basis = List<List<F64>>()
   for column in 0..table.columns.size {
-    (along, across) = split_by_basis(shape.moments.root[column], basis)
+    (along, across) = split_by_basis(moments.root[column], basis)
     thickness = matrix.length(across)
     normal = shape.normal_for(column, along)
-    least_thickness = math.sum_of_pairs(normal, rounding, (weight, error) => weight.abs() * error)
-    if thickness > least_thickness {
+    own = noise.in_sum(normal, rounding)
+    passed = min(noise.in_sum(normal, carried), max_carried_share * moments.spread(column))
+    if thickness > max(own, passed) {
       shape.free_columns.push(column)
       shape.factor.push(along + [thickness])
+      for j, weight in normal { shape.inverse_variances[j] += (weight / thickness).powi(2) }
       basis.push(across.map(entry => entry / thickness))
     } else {
-      constraint = shape.constraint_for(column, normal, least_thickness)
-      shape.constraints.push(constraint)
+      // Carried noise is allowed for only if it shows. Every row is asked, since a core can be free
+      // of it by chance, or fit it with slightly wrong weights.
+      strict = shape.constraint_for(column, normal, own, noise.of_plane(own, thickness))
+      loose = Constraint {
+        ..shape.constraint_for(column, normal, passed, passed),
+        is_carried: true,
+      }
+
+      is_noisy = thickness > own or loose.has_miss_over(strict.tolerance(), moments, table)
+      shape.constraints.push(if is_noisy { loose } else { strict })
     }
   }
 
-  if shape.is_flat() { shape.measure_gaps(table, rows) }
   shape
+}
+
+// Whether a row misses the written equation by more than `least`, but by no more than a few steps
+// of arithmetic on the larger columns could explain.
+fn Constraint.has_miss_over(self, least: F64, moments: Moments, table: Matrix) -> Bool {
+  if @rounding <= least { return false }
+  (written, unit) = (@as_plane(moments), moments.units[@column])
+  var misses = List.filled(table.row_count, -written.constant)
+  for j, coefficient in written.coefficients {
+    if coefficient != 0.0 { add_scaled(edit misses, coefficient, table.columns[j]) }
+  }
+
+  misses.any(miss => least * unit < miss.abs() <= 2.0 * @rounding * unit)
 }
 
 pub fn Shape.is_flat(self) -> Bool { not @constraints.is_empty() }
 
 pub fn Shape.plane_count(self) -> Size { @constraints.size }
+
+// Whether a column's plane has its tolerance from another plane's rounding.
+pub fn Shape.has_carried_noise(self, column: Int) -> Bool {
+  @constraints.any(each => each.column == column and each.is_carried)
+}
 
 // Returns the equations of the planes, in the table's own units.
 pub fn Shape.planes(self) -> List<Plane> {
@@ -124,7 +179,12 @@ pub fn Shape.squared_distances(self, table: Matrix) -> List<F64> {
 // Returns the normals of the planes that a row is off, given its deviations from the mean.
 pub fn Shape.broken_normals(self, deviations: [F64]) -> List<List<F64>> {
   block = as_block(deviations)
-  @constraints.filter(constraint => not constraint.holds(block)[0]).map(broken => broken.normal)
+  var within = [0.0]
+  if @is_flat() { @measure_within(block, edit within) }
+  @constraints.filter_map(constraint => {
+    (gaps, sizes) = constraint.gaps(block)
+    if constraint.holds(gaps[0], sizes[0], within[0]) { none } else { constraint.normal }
+  })
 }
 
 // Multiplies a row's deviations by the inverse of the free columns' covariance.
@@ -137,12 +197,18 @@ pub fn Shape.apply_inverse(self, deviations: [F64]) -> List<F64> {
 fn as_block(row: [F64]) -> List<List<F64>> { row.map(value => List.filled(1, value)) }
 
 simd fn Shape.measure_block(self, take block: List<List<F64>>, edit distances: [F64]) {
-  for constraint in @constraints {
-    for i, is_on_plane in constraint.holds(block) {
-      if not is_on_plane { distances[i] = F64.infinity() }
+  misses = @constraints.map(constraint => constraint.gaps(block))
+  @measure_within(block, edit distances)
+  for k, constraint in @constraints {
+    (gaps, sizes) = misses[k]
+    for i, edit distance in distances {
+      if not constraint.holds(gaps[i], sizes[i], distance) { distance = F64.infinity() }
     }
   }
+}
 
+// Measures squared distances by the free columns alone, as if every row were on the planes.
+simd fn Shape.measure_within(self, take block: List<List<F64>>, edit distances: [F64]) {
   @whiten(edit block)
   for column in @free_columns {
     for i, value in block[column] { distances[i] += value * value }
@@ -188,12 +254,23 @@ fn Shape.normal_for(self, column: Int, along: [F64]) -> List<F64> {
 }
 
 // Leaves out each term that's under the rounding, so that the equation has no unrelated columns.
-fn Shape.constraint_for(self, column: Int, take normal: List<F64>, rounding: F64) -> Constraint {
-  for other in 0..column {
-    if normal[other].abs() * @moments.spread(other) <= rounding { normal[other] = 0.0 }
+fn Shape.constraint_for(
+  self,
+  column: Int,
+  take normal: List<F64>,
+  rounding: F64,
+  error: F64,
+) -> Constraint {
+  var doubt = 0.0
+  for other, edit weight in normal[..column] {
+    if weight.abs() * @moments.spread(other) <= rounding {
+      weight = 0.0
+    } else {
+      doubt = max(doubt, error * @inverse_variances[other].sqrt() / weight.abs())
+    }
   }
 
-  Constraint { column, normal, rounding }
+  Constraint { column, normal, rounding, noise: error, doubt }
 }
 
 fn Shape.measure_gaps(edit self, table: Matrix, core: [Int]) {
@@ -226,13 +303,20 @@ simd fn Constraint.gaps(self, block: [List<F64>]) -> (List<F64>, List<F64>) {
   (gaps, sizes)
 }
 
-// Says which rows of a block are on the plane. One that's far along it is allowed more rounding.
-fn Constraint.holds(self, block: [List<F64>]) -> List<Bool> {
-  (gaps, sizes) = @gaps(block)
-  tolerance = @tolerance()
+// Whether a row is on the plane. With the slack on the left, a row that overflowed gives a NaN, and
+// so is off it.
+fn Constraint.holds(self, gap: F64, size: F64, squared_distance: F64) -> Bool {
+  gap.abs() - @slack(size, squared_distance) <= @tolerance()
+}
 
-  // With the allowance on the left, a row that overflowed gives a NaN, and so is off the plane.
-  List.filled_by(gaps.size, i => gaps[i].abs() - plane_margin * precision * sizes[i] <= tolerance)
+// Returns how much more a row may miss by for being far along the plane, given the size of its
+// terms. They have rounding of their own, and the core's noise may have tilted the plane.
+fn Constraint.slack(self, size: F64, squared_distance: F64) -> F64 {
+  own = plane_margin * precision * size
+
+  // A wild value in another column excuses nothing, unless the rounding may come from there.
+  most = if @is_carried { F64.max_value() } else { @doubt * size }
+  if most > own { max(own, min(most, @noise * squared_distance.sqrt())) } else { own }
 }
 
 // Returns the typical error in a column: that of its values, and that of summing over the rows.

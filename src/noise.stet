@@ -1,0 +1,68 @@
+// Follows rounding from large columns into the small ones that a plane ties to them. If
+// `end = start + wait`, a wait that's worked out from those times is no better than their last bit.
+import math
+import ./matrix { add_scaled }
+import ./moments { Moments }
+
+// Values are trusted to 14 digits, which allows for some arithmetic and a trip through a CSV file.
+pub const precision = 1e-14
+
+// A column that's this much thinner than another waits its turn. It may be a near copy of an
+// earlier one, and an equation can't tell how to share a term between two of those.
+const thin_share = 1e-3
+
+// Returns the error in a weighted sum, given that of each column.
+pub fn in_sum(weights: [F64], errors: [F64]) -> F64 {
+  math.sum_of_pairs(weights, errors, (weight, error) => weight.abs() * error)
+}
+
+// Returns how much of the rounding that a plane is allowed may really be there. That's the last bit
+// of its terms, unless the core shows more.
+pub fn of_plane(rounding: F64, thickness: F64) -> F64 {
+  min(rounding, max(rounding / precision * F64.epsilon() / 2.0, 2.0 * thickness))
+}
+
+// Returns the most noise that a plane passes to each column, given each column's own rounding.
+pub fn carried(moments: Moments, rounding: [F64]) -> List<F64> {
+  axes = matrix.identity(rounding.size)
+  var noise = List.filled(rounding.size, 0.0)
+  var left = List.filled_by(rounding.size, j => {
+    Remainder { normal: axes[j], across: moments.root[j], spread: moments.spread(j) }
+  })
+
+  // This is 1 over the variance that each fitted column shares with no other fitted one.
+  var inverse_variances = List.filled(rounding.size, 0.0)
+  loop {
+    for flat in left.filter(each => each.is_flat(rounding)) {
+      allowed = in_sum(flat.normal, rounding)
+      passed = of_plane(allowed, flat.thickness())
+      for j, weight in flat.normal {
+        is_needed = weight.abs() > allowed * inverse_variances[j].sqrt()
+        if is_needed { noise[j] = max(noise[j], passed / weight.abs()) }
+      }
+    }
+
+    left.retain(each => not each.is_flat(rounding))
+    fitted = left.remove(next_to_fit(left) else return noise)
+    thickness = fitted.thickness()
+    for j, weight in fitted.normal { inverse_variances[j] += (weight / thickness).powi(2) }
+    for edit each in left {
+      amount = math.dot(each.across, fitted.across) / thickness / thickness
+      add_scaled(edit each.across, -amount, fitted.across)
+      add_scaled(edit each.normal, -amount, fitted.normal)
+    }
+  }
+}
+
+// The part of a column that the fitted ones don't explain, and the sum of columns that gives it.
+data Remainder { normal: List<F64>, across: List<F64>, spread: F64 }
+
+fn Remainder.thickness(self) -> F64 { matrix.length(@across) }
+
+fn Remainder.is_flat(self, rounding: [F64]) -> Bool { @thickness() <= in_sum(@normal, rounding) }
+
+fn next_to_fit(left: [Remainder]) -> Int? {
+  shares = left.map(each => each.thickness() / each.spread)
+  largest = try shares.max()
+  shares.find_where(share => share >= thin_share * largest)
+}
