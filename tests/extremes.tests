@@ -213,3 +213,18 @@ test "fill values in a column of one value don't drag the center away" {
   for edit row in rows[..25] { row[9] = 9.97e36 }
   expect find(rows, 0.25).center[9] == value
 }
+
+test "fill values among zeros stay out of the core, beside a yes/no column" {
+  (fill, spoiled) = (each(1e20, -1e15), [8, 9, 11])
+  rows = List.filled_by(20, row => {
+    copy [F64(row), F64(Int(row % 5 == 0)), if spoiled.has(row) { fill } else { 0.0 }][..]
+  })
+
+  report = find(rows, 0.2)
+  expect report.center[2] == 0.0
+  expect report.planes.map(plane => plane.equation(["a", "b", "c"])) == ["c = 0"]
+  for row in spoiled {
+    expect not report.core.has(row)
+    expect report.outliers.any(outlier => outlier.row == row and outlier.distance == F64.infinity())
+  }
+}
