@@ -228,3 +228,39 @@ test "fill values among zeros stay out of the core, beside a yes/no column" {
     expect report.outliers.any(outlier => outlier.row == row and outlier.distance == F64.infinity())
   }
 }
+
+// Adds a column that's 0 in most rows, and otherwise a yes or an amount of any ordinary size.
+fn add_sparse_column(edit rows: [List<F64>], edit rng: random.Rng) {
+  (chance, powers) = (0.4 * rng.float(), 1 + rng.below(8))
+  for edit row in rows {
+    row.push(if rng.chance(chance) { F64(10).powi(rng.below(powers)) } else { 0.0 })
+  }
+}
+
+test "no value of 1e15 or more gets into the core from columns that are 0 in every good row" (
+  kind: samples.Kind,
+  seed: u32,
+) {
+  var rng = random.new(Int(seed) + 2)
+  (bad_count, zero_count) = (1 + rng.below(16), 1 + rng.below(3))
+  var rows = samples.of_kind(kind, seed, 40, 1 + rng.below(4))
+  for _ in 0..rng.below(3) { add_sparse_column(edit rows, edit rng) }
+  rows = rows.map(row => List.filled(zero_count, 0.0) + row)
+
+  // The first two sizes may get in, but mustn't bring the others with them.
+  sizes = [999.0, 9.9e14, 1e15, 1e15, F64(10).powi(15 + rng.below(290)), F64.max_value()]
+  least = rng.below(sizes.size - 1)
+  for edit row in rows[..bad_count] {
+    row[rng.below(zero_count)] = sizes[least + rng.below(2)].copysign(rng.normal() + 1.0)
+  }
+
+  rng.shuffle(edit rows)
+  report = find(rows, F64(bad_count + rng.below(4)) / 40.0)
+  for row in report.core { expect rows[row].all(value => value.abs() < 1e15) }
+}
+
+test "values of 1e15 are ordinary in a column that isn't mostly 0" {
+  rows = samples.correlated(1, 40, 2, 0.5).map(row => copy [row[0], max(row[1], 0.0)][..])
+  enlarged = rows.map(row => copy [row[0], 1e20 * row[1]][..])
+  expect plain.are_near(find(enlarged, 0.2).distances, find(rows, 0.2).distances, 1e-12)
+}
