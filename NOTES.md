@@ -3,7 +3,6 @@
 ## Open questions
 - **Should the columns "contributing most" be those most likely to be wrong?** A share is now the column's term in the squared distance, which is 0 at the column's center. With five closely related columns, four of them high and one replaced by an ordinary value, that one came first in 34 of 184 flagged rows, which is no better than chance. Ranking by how far the distance falls when a column is left out put it first in 183, but those amounts aren't parts of one total.
 - **Is the tightest core always the one with the least determinant?** With many columns, that core often holds the very clump that the spec wants exposed. So one start's refined core is passed over if another's finds its rows over 1.5 times as far, in total squared distance, as it finds the other's. Among the rest, the least determinant wins. Only cores whose planes determine the same columns are compared in these ways, and one with more planes always wins.
-- **Should a fill value be known by its size alone?** Units don't matter to the package, so a column of zeros and fill values looks just like a yes/no column. One start leaves out the rows that aren't 0, ahead of all but far ones. But with another yes/no column, or long tails, the fill values can still get in and move the center. So can a small one such as -999, which isn't wild beside ratings of 1 to 5, if it makes a flat majority with some good rows. The alternative is to let the caller name the fill values.
 - **May half of the rows be bad?** The spec speaks of a majority, so a bad share of 0.5 or more is refused.
 - **What is the cutoff?** The spec doesn't say. The caller may give a distance or a rate of false alarms, and the default is a rate of 2.5%.
 - **Should refinement stop early?** It runs until no step tightens the core, which can take thousands of steps if the rows are evenly spread. A least gain for each step would save that time, but the core would no longer be the rows nearest to it.
@@ -16,11 +15,13 @@
 3. A row is flagged exactly when its distance passes the cutoff.
 4. A core that lies flat in a plane is reported with that plane's equation, and every core row satisfies it. A row that obeys the planes but for rounding isn't put off them.
 5. The center, the covariance and the distances all describe the core that is reported.
-6. Wild rows within the bad share can't drag the center away just by being large, as long as the core is bigger than their number plus that of the columns. A column that's 0 in every good row is an exception, as the open questions say.
+6. Wild rows within the bad share can't drag the center away just by being large, as long as the core is bigger than their number plus that of the columns. That goes for a column that's 0 in every good row too, where a value of size 1e15 or more is wild, whatever its units.
 
 ## Other rules
 - When rows tie for the last place in the core, the earlier ones get it. Row order can also matter above 2,000 rows, where one start uses a sample.
 - No start takes a wild row, which is one over 1,000 times as far from the columns' medians as a core has to reach. That holds even if it would make a flat core with some good rows.
+- A column is taken to be 0 in every good row if it has enough zeros to fill a core. If it has a value of size 1e15 or more, its values from 1e12 up are wild too, since they would draw that one in. If such rows outnumber the bad share, none is wild by its size alone.
+- Callers don't name fill values, for now.
 - The center and covariance come from the core alone, with no later refit to the unflagged rows.
 - The covariance is scaled as if the rows outside the core were a normal distribution's tails. The more of them are really bad, the wider it errs, and the fewer the false alarms.
 - The cutoff for a rate allows for the table's size, so it's above the chi-squared one in a short table. At 2.5%, simulated clean tables of 10 to 2,000 rows and 1 to 50 columns had 0.7% to 3% flagged, but 5% with a core of 12 rows in 10 columns, and 11% with a core of 55 rows in 50 columns. A rate above the bad share can fall well short there: in 100 rows of 20 columns, 50% flagged 24% with a bad share of 0.25, and 10% flagged 2% with one of 0.02.

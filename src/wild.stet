@@ -11,10 +11,14 @@ const wild_ratio = 1000.0
 // puts its row after the ordinary ones, but before those that are far out.
 const stray_size = 10.0
 
-// Returns the rows that are far larger than a core of `count` rows has any need to take. A row's
-// size is that of its farthest value, in its column's scale.
+// No scale can tell a fill value among zeros from a "yes", so it's known by having this size.
+const least_fill = 1e15
+
+// Returns the rows that have a fill value, or are far larger than a core of `count` rows has any
+// need to take. A row's size is that of its farthest value, in its column's scale.
 pub fn rows(table: Matrix, count: Size) -> List<Int> {
-  var sizes = List.filled(table.row_count, 0.0)
+  has_fill = find_fills(table, count)
+  var sizes = has_fill.map(is_filled => if is_filled { F64.infinity() } else { 0.0 })
   for j, scale in parallel.map(table.columns, column => scale_of(column, count)) {
     for row, value in table.columns[j] { sizes[row] = max(sizes[row], scale.size_of(value)) }
   }
@@ -22,10 +26,31 @@ pub fn rows(table: Matrix, count: Size) -> List<Int> {
   limit = wild_ratio * reach(sizes, count)
   var found = List<Int>()
   for row, size in sizes {
-    if size > limit { found.push(row) }
+    if has_fill[row] or size > limit { found.push(row) }
   }
 
   found
+}
+
+// Says which rows have a fill value in a column that a whole core could have as 0.
+fn find_fills(table: Matrix, count: Size) -> List<Bool> {
+  var has_fill = List.filled(table.row_count, false)
+  for column in table.columns {
+    if column.count(value => value == 0.0) < count { continue }
+    if column.all(value => value.abs() < least_fill) { continue }
+
+    // If a start took a value that's nearly as large, refinement would draw the fill values in.
+    for row, value in column {
+      if value.abs() >= least_fill / wild_ratio { has_fill[row] = true }
+    }
+  }
+
+  // If those outnumber the bad share, some are good rows, and would crowd out the wild ones.
+  if has_fill.count(is_filled => not is_filled) < count {
+    return List.filled(table.row_count, false)
+  }
+
+  has_fill
 }
 
 // Guesses how far out each row is by its farthest values. In a sum of squares, a tight clump that's

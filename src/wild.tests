@@ -17,3 +17,19 @@ test "a row that leaves a shared value is guessed to be past the ordinary ones, 
     guess(Matrix(6, [[0.0, 1.0, -1.0, 3.0, 0.0, -999.0], [0.0, 0.0, 0.0, 0.0, 1.0, 0.0]]), 4)
   expect guessed[3] < guessed[4] < guessed[5]
 }
+
+test "a value among zeros is wild from a size of 1e15, if a core could be all zeros" {
+  table = Matrix(5, [
+    [1.0, 2.0, 3.0, 4.0, 5.0],
+    [0.0, -0.0, 0.0, 0.0, -1e15],
+    [0.0, 0.0, 0.0, 1e15 - 1.0, 0.0],
+  ])
+  expect rows(table, each(3, 4)) == [4]
+  expect rows(table, 5).is_empty()
+}
+
+test "such values don't hide a wild row when there are too many of them to be bad" {
+  table =
+    Matrix(5, [[1e15, 0.0, 0.0, 0.0, 0.0], [0.0, 1e15, 0.0, 0.0, 0.0], [1.0, 2.0, 3.0, 4.0, 1e9]])
+  expect rows(table, 4) == [4]
+}

@@ -188,7 +188,7 @@ test "nor when the wild values are in a column of one value, in any kind of tabl
   expect find(rows, 0.4).core[0] >= wild_count
 }
 
-// Nothing tells such a column from a yes/no one, so this needs good rows that are all near.
+// Under 1e15, nothing tells such a column from a yes/no one, so the good rows are all near.
 test "nor when they're in a column of zeros, beside normal ones" (seed: u32) {
   var rng = random.new(Int(seed) + 2)
   (width, wild_count) = (1 + rng.below(8), 1 + rng.below(16))
