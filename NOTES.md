@@ -1,13 +1,7 @@
 # Notes
 
 ## Open questions
-- **Should the columns "contributing most" be those most likely to be wrong?** A share is now the column's term in the squared distance, which is 0 at the column's center. With five closely related columns, four of them high and one replaced by an ordinary value, that one came first in 34 of 184 flagged rows, which is no better than chance. Ranking by how far the distance falls when a column is left out put it first in 183, but those amounts aren't parts of one total.
-- **Is the tightest core always the one with the least determinant?** With many columns, that core often holds the very clump that the spec wants exposed. So one start's refined core is passed over if another's finds its rows over 1.5 times as far, in total squared distance, as it finds the other's. Among the rest, the least determinant wins. Only cores whose planes determine the same columns are compared in these ways, and one with more planes always wins.
-- **May half of the rows be bad?** The spec speaks of a majority, so a bad share of 0.5 or more is refused.
-- **What is the cutoff?** The spec doesn't say. The caller may give a distance or a rate of false alarms, and the default is a rate of 2.5%.
-- **Should refinement stop early?** It runs until no step tightens the core, which can take thousands of steps if the rows are evenly spread. A least gain for each step would save that time, but the core would no longer be the rows nearest to it.
-- **What is a distance from a flat core?** A row off the plane is infinitely far, and a row on it is measured within the plane.
-- **Is a core with no more rows than columns flat?** Any such rows lie in a plane, which says nothing about them, so the input is refused.
+None.
 
 ## Rules that must always hold
 1. The core holds exactly the stated number of my rows, and none of them twice.
@@ -16,8 +10,14 @@
 4. A core that lies flat in a plane is reported with that plane's equation, and every core row satisfies it. A row that obeys the planes but for rounding isn't put off them.
 5. The center, the covariance and the distances all describe the core that is reported.
 6. Wild rows within the bad share can't drag the center away just by being large, as long as the core is bigger than their number plus that of the columns. That goes for a column that's 0 in every good row too, where a value of size 1e15 or more is wild, whatever its units.
+7. A column is an outlier's suspect exactly when the row, without that column, is within the cutoff.
 
 ## Other rules
+- A bad share of 0.5 or more is refused, and so is a core with no more rows than columns, since any such rows lie in a plane.
+- The cutoff is a distance or a rate of false alarms, and the default is a rate of 2.5%.
+- A row that's off a plane is infinitely far, and a row on the planes is measured within them.
+- Refinement doesn't stop early. It runs until no step tightens the core, which can take thousands of steps if the rows are evenly spread.
+- One start's refined core is passed over, as hiding a clump, if another's finds its rows over 1.5 times as far, in total squared distance, as it finds the other's. Among the rest, the least determinant wins. Only cores whose planes determine the same columns are compared in these ways, and one with more planes always wins.
 - When rows tie for the last place in the core, the earlier ones get it. Row order can also matter above 2,000 rows, where one start uses a sample.
 - No start takes a wild row, which is one over 1,000 times as far from the columns' medians as a core has to reach. That holds even if it would make a flat core with some good rows.
 - A column is taken to be 0 in every good row if it has enough zeros to fill a core. If it has a value of size 1e15 or more, its values from 1e12 up are wild too, since they would draw that one in. If such rows outnumber the bad share, none is wild by its size alone.
@@ -35,3 +35,6 @@
 - Such a plane is allowed the last bit of the large columns, so its tolerance is about 6e-6 with times near 1.8e9. That's only if the core needs it or some row of the table shows that rounding, so an exact `cost = 2 * wait` keeps its own tolerance. A plane that's widened in this way is never the one that's swamped, and a row may miss it by a sixteenth of its tolerance more for each standard deviation that the row is out.
 - Rounding that's carried in this way explains at most 1/256 of a column's spread. None is carried to a wait that varies only past the times' 14th digit, since it isn't in their equation.
 - A column's share is the size of its term in the squared distance, over the total size of the terms. For a row that's off some planes, the terms are those of their equations, and each plane counts equally. A column with no share isn't listed.
+- A row's distance without a column is by the reported center and covariance with that column struck out. Nothing is refitted or rescaled, and the struck value's size makes no difference. In a table of one column, it's 0.
+- With a flat core, that distance is infinite if the other values still break an equation among the other columns, and is otherwise measured within the planes. An equation that comes from combining two planes has both of their tolerances.
+- Suspects come with the least distance first, and at a tie the earlier column.
