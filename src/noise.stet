@@ -22,6 +22,12 @@ pub fn of_plane(rounding: F64, thickness: F64) -> F64 {
   min(rounding, max(rounding / precision * F64.epsilon() / 2.0, 2.0 * thickness))
 }
 
+// Whether a plane needs a column: the part of its term that no other column shares is more than
+// rounding.
+pub fn is_needed(weight: F64, inverse_variance: F64, rounding: F64) -> Bool {
+  weight.abs() > rounding * inverse_variance.sqrt()
+}
+
 // Returns the most noise that a plane passes to each column, given each column's own rounding.
 pub fn carried(moments: Moments, rounding: [F64]) -> List<F64> {
   axes = matrix.identity(rounding.size)
@@ -37,8 +43,9 @@ pub fn carried(moments: Moments, rounding: [F64]) -> List<F64> {
       allowed = in_sum(flat.normal, rounding)
       passed = of_plane(allowed, flat.thickness())
       for j, weight in flat.normal {
-        is_needed = weight.abs() > allowed * inverse_variances[j].sqrt()
-        if is_needed { noise[j] = max(noise[j], passed / weight.abs()) }
+        if is_needed(weight, inverse_variances[j], allowed) {
+          noise[j] = max(noise[j], passed / weight.abs())
+        }
       }
     }
 

@@ -10,6 +10,8 @@ pub fn are_near(a: [F64], b: [F64], tolerance: F64) -> Bool {
   a.size == b.size and every i, value in a { value.is_near(b[i], tolerance * (1.0 + value.abs())) }
 }
 
+pub fn without<T: Copy + Owned>(items: [T], at: Int) -> List<T> { items[..at] + items[at + 1..] }
+
 pub fn mean(rows: [List<F64>]) -> List<F64> {
   List.filled_by(rows[0].size, j => total(rows.map(row => row[j])) / F64(rows.size))
 }

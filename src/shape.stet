@@ -22,18 +22,18 @@ pub type Shape {
   pub readonly moments: Moments,
   // The columns that earlier columns don't determine. Each of the others has a constraint.
   pub readonly free_columns: List<Int> = [],
-  constraints: List<Constraint> = [],
+  pub readonly constraints: List<Constraint> = [],
   // The rows of the Cholesky factor of the free columns' covariance, each up to its diagonal.
   factor: List<List<F64>> = [],
   // The diagonal of the inverse of that covariance, with 0 for a column that isn't free.
-  inverse_variances: List<F64>,
+  pub readonly inverse_variances: List<F64>,
 }
 
 // A plane through the mean. Its normal is 1 at `column`, and otherwise 0 outside the free columns.
-type Constraint {
+pub type Constraint {
   column: Int,
-  normal: List<F64>,
-  rounding: F64,
+  pub readonly normal: List<F64>,
+  pub readonly rounding: F64,
   // How much of that rounding may really be in the core, and the share of a weight that it leaves
   // in doubt.
   noise: F64,
@@ -183,7 +183,7 @@ pub fn Shape.broken_normals(self, deviations: [F64]) -> List<List<F64>> {
   if @is_flat() { @measure_within(block, edit within) }
   @constraints.filter_map(constraint => {
     (gaps, sizes) = constraint.gaps(block)
-    if constraint.holds(gaps[0], sizes[0], within[0]) { none } else { constraint.normal }
+    if constraint.holds(gaps[0].abs(), sizes[0], within[0]) { none } else { constraint.normal }
   })
 }
 
@@ -194,6 +194,14 @@ pub fn Shape.apply_inverse(self, deviations: [F64]) -> List<F64> {
   @solve_transposed(@free_columns.map(column => block[column][0]))
 }
 
+// Returns what one unit of each column adds to a row's whitened deviations, whose squares add up to
+// its squared distance within the planes.
+pub fn Shape.whitened_axes(self) -> List<List<F64>> {
+  var block = matrix.identity(@moments.units.size)
+  @whiten(edit block)
+  List.filled_by(block.size, j => @free_columns.map(column => block[column][j]))
+}
+
 fn as_block(row: [F64]) -> List<List<F64>> { row.map(value => List.filled(1, value)) }
 
 simd fn Shape.measure_block(self, take block: List<List<F64>>, edit distances: [F64]) {
@@ -202,7 +210,7 @@ simd fn Shape.measure_block(self, take block: List<List<F64>>, edit distances: [
   for k, constraint in @constraints {
     (gaps, sizes) = misses[k]
     for i, edit distance in distances {
-      if not constraint.holds(gaps[i], sizes[i], distance) { distance = F64.infinity() }
+      if not constraint.holds(gaps[i].abs(), sizes[i], distance) { distance = F64.infinity() }
     }
   }
 }
@@ -287,7 +295,7 @@ fn Shape.measure_gaps(edit self, table: Matrix, core: [Int]) {
 
 // Flatness is judged on average, so one row of a large core may miss by more than the margin. The
 // extra is for what `as_plane` rounds off, and for the caller's own arithmetic.
-fn Constraint.tolerance(self) -> F64 {
+pub fn Constraint.tolerance(self) -> F64 {
   max(plane_margin * @rounding, @widest_gap + 2.0 * @rounding)
 }
 
@@ -305,8 +313,8 @@ simd fn Constraint.gaps(self, block: [List<F64>]) -> (List<F64>, List<F64>) {
 
 // Whether a row is on the plane. With the slack on the left, a row that overflowed gives a NaN, and
 // so is off it.
-fn Constraint.holds(self, gap: F64, size: F64, squared_distance: F64) -> Bool {
-  gap.abs() - @slack(size, squared_distance) <= @tolerance()
+pub fn Constraint.holds(self, miss: F64, size: F64, squared_distance: F64) -> Bool {
+  miss - @slack(size, squared_distance) <= @tolerance()
 }
 
 // Returns how much more a row may miss by for being far along the plane, given the size of its

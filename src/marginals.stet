@@ -1,0 +1,110 @@
+// Measures a row with each of its columns struck out in turn.
+//
+// Striking a column out of a covariance gives the same distance as giving the row the value there
+// that brings it nearest. So one fit serves for every column, and for a flat core too.
+import math
+import ./matrix { Matrix, add_scaled }
+import ./noise
+import ./shape { Shape }
+
+// The lists have an entry for each column, in the units of the shape's moments.
+pub type Marginals {
+  shape: Shape,
+  // What one unit of the column adds to a row's whitened deviations.
+  axes: List<List<F64>>,
+  // The column's weight in each plane, and the size of that weight.
+  weights: List<List<F64>>,
+  weight_sizes: List<List<F64>>,
+  // The plane that best says what the column's value has to be, if any does.
+  pins: List<Int?>,
+}
+
+pub fn Marginals.new(shape: Shape) -> Marginals {
+  axes = shape.whitened_axes()
+  weights = List.filled_by(axes.size, j => shape.constraints.map(each => each.normal[j]))
+  Marginals {
+    shape,
+    pins: List.filled_by(axes.size, j => find_pin(shape, j)),
+    weight_sizes: weights.map(column => column.map(weight => weight.abs())),
+    axes,
+    weights,
+  }
+}
+
+// A plane says nothing about a column if the other free columns can stand in for it.
+fn find_pin(shape: Shape, column: Int) -> Int? {
+  planes = shape.constraints
+  List
+    .filled_by(planes.size, k => Int(k))
+    .filter(
+      k => noise.is_needed(
+        planes[k].normal[column],
+        shape.inverse_variances[column],
+        planes[k].rounding,
+      )
+    )
+    .min_by(k => planes[k].tolerance() / planes[k].normal[column].abs())
+}
+
+// Returns the row's squared distance without each column. It's infinite if the other values still
+// break an equation.
+pub fn Marginals.squared_distances(self, table: Matrix, row: Int) -> List<F64> {
+  deviations = @shape.moments.deviations(table, [row]).flatten()
+  var whitened = sums_of_others(@axes, deviations)
+  gaps = sums_of_others(@weights, deviations)
+  sizes = sums_of_others(@weight_sizes, deviations.map(deviation => deviation.abs()))
+  List.filled_by(table.columns.size, j => @square_without(j, edit whitened[j], gaps[j], sizes[j]))
+}
+
+// Takes what the other columns add up to: the whitened deviations, and each plane's gap and the
+// size of its terms.
+fn Marginals.square_without(
+  self,
+  column: Int,
+  edit whitened: [F64],
+  gaps: [F64],
+  sizes: [F64],
+) -> F64 {
+  (axis, weights) = (@axes[column][..], @weights[column][..])
+  var value = 0.0, leeway = 0.0
+  if @pins[column] is some(pin) {
+    value = -gaps[pin] / weights[pin]
+    leeway = @shape.constraints[pin].tolerance() / weights[pin].abs()
+    add_scaled(edit whitened, value, axis)
+  } else {
+    // With a thin core, one pass leaves too much rounding.
+    for _ in 0..2 {
+      step = -math.dot(whitened, axis) / math.dot(axis, axis)
+      value += step
+      add_scaled(edit whitened, step, axis)
+    }
+  }
+
+  // The values are finite, so a NaN comes from terms that overflowed.
+  square = math.dot(whitened, whitened)
+  if square.is_nan() { return F64.infinity() }
+  for k, constraint in @shape.constraints {
+    term = weights[k] * value
+    miss = (gaps[k] + term).abs() - weights[k].abs() * leeway
+    if not constraint.holds(miss, sizes[k] + term.abs(), square) { return F64.infinity() }
+  }
+
+  square
+}
+
+// Returns a weighted sum of the vectors, with each left out in turn. Taking one back out of the
+// whole sum would leave its rounding behind, and that of a wild value would drown the rest.
+fn sums_of_others(vectors: [List<F64>], amounts: [F64]) -> List<List<F64>> {
+  var sums = List<List<F64>>(), before = List.filled(vectors[0].size, 0.0), after = copy before
+  for j, vector in vectors {
+    sums.push(before)
+    add_scaled(edit before, amounts[j], vector)
+  }
+
+  for j, vector in reverse vectors {
+    add_scaled(edit sums[j], 1.0, after)
+    add_scaled(edit after, amounts[j], vector)
+  }
+
+  sums
+}
