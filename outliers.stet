@@ -11,13 +11,16 @@ import math
 import ./src/calibration { Calibration }
 import ./src/contributions
 import ./src/core
+import ./src/marginals { Marginals }
 import ./src/matrix { Matrix }
 import ./src/plane
 import ./src/refine
 import ./src/shape { Shape }
+import ./src/suspects
 
 pub type Contribution = contributions.Contribution
 pub type Plane = plane.Plane
+pub type Suspect = suspects.Suspect
 
 // Says how far out a row has to be to be flagged.
 pub type Cutoff =
@@ -50,6 +53,9 @@ pub data Outlier {
   distance: F64,
   // The columns that contribute to the distance, largest share first. The shares add up to 1.
   contributions: List<Contribution>,
+  // The columns whose value alone could be the mistake, since the row is within the cutoff without
+  // it. The least distance is first, and at a tie the earlier column. There may be none.
+  suspects: List<Suspect>,
 }
 
 pub data Cell { row: Int, column: Int }
@@ -106,6 +112,7 @@ pub fn find(rows: [List<F64>], bad_share: F64, cutoff: Cutoff = :false_alarm_rat
     are_flagged_exactly(result.outliers, result.distances, result.cutoff)
   }
 
+  claim if succeeds { result.names_its_suspects(Matrix.of_rows(rows)) }
   claim if succeeds and cutoff is :distance(given) { result.cutoff == given }
   claim if succeeds and cutoff is :false_alarm_rate(rate) {
     result.cutoff == calibration_of(Matrix.of_rows(rows), result.core).cutoff(rate)
@@ -151,7 +158,7 @@ pub fn find(rows: [List<F64>], bad_share: F64, cutoff: Cutoff = :false_alarm_rat
     center: best.shape.moments.center(),
     covariance: best.shape.moments.covariance(inflation),
     planes: best.shape.planes(),
-    outliers: flag(distances, limit, table, best.shape),
+    outliers: flag(distances, limit, table, best.shape, Marginals(best.shape, inflation)),
     distances,
     cutoff: limit,
     log_determinants: best.log_determinants,
@@ -220,13 +227,27 @@ fn Cutoff.as_distance(self, calibration: Calibration) -> F64 fails Problem {
   distance
 }
 
-fn flag(distances: [F64], cutoff: F64, table: Matrix, shape: Shape) -> List<Outlier> {
+fn flag(
+  distances: [F64],
+  cutoff: F64,
+  table: Matrix,
+  shape: Shape,
+  struck: Marginals,
+) -> List<Outlier> {
   claim are_flagged_exactly(result, distances, cutoff)
+  claim every each in result {
+    suspects.are_named_exactly(each.suspects, struck.distances(table, each.row), cutoff)
+  }
 
   var flagged = List<Outlier>()
   for row, distance in distances {
     if distance > cutoff {
-      flagged.push(Outlier { row, distance, contributions: contributions.of(shape, table, row) })
+      flagged.push(Outlier {
+        row,
+        distance,
+        contributions: contributions.of(shape, table, row),
+        suspects: suspects.among(struck.distances(table, row), cutoff),
+      })
     }
   }
 
@@ -263,6 +284,15 @@ spec fn Report.describes_its_core(self, table: Matrix) -> Bool {
       shape.squared_distances(table).map(square => (square / inflation).sqrt()),
     )
     and identical(@log_determinants.last(), some(shape.log_determinant()))
+}
+
+// Whether each outlier's suspects go by the reported cutoff, and by a fresh fit of the reported
+// core.
+spec fn Report.names_its_suspects(self, table: Matrix) -> Bool {
+  struck = Marginals(Shape(table, @core), calibration_of(table, @core).inflation())
+  every each in @outliers {
+    suspects.are_named_exactly(each.suspects, struck.distances(table, each.row), @cutoff)
+  }
 }
 
 spec fn calibration_of(table: Matrix, kept: [Int]) -> Calibration {

@@ -10,6 +10,8 @@ import ./shape { Shape }
 // The lists have an entry for each column, in the units of the shape's moments.
 pub type Marginals {
   shape: Shape,
+  // What the core's covariance is multiplied by.
+  inflation: F64,
   // What one unit of the column adds to a row's whitened deviations.
   axes: List<List<F64>>,
   // The column's weight in each plane, and the size of that weight.
@@ -19,11 +21,12 @@ pub type Marginals {
   pins: List<Int?>,
 }
 
-pub fn Marginals.new(shape: Shape) -> Marginals {
+pub fn Marginals.new(shape: Shape, inflation: F64) -> Marginals {
   axes = shape.whitened_axes()
   weights = List.filled_by(axes.size, j => shape.constraints.map(each => each.normal[j]))
   Marginals {
     shape,
+    inflation,
     pins: List.filled_by(axes.size, j => find_pin(shape, j)),
     weight_sizes: weights.map(column => column.map(weight => weight.abs())),
     axes,
@@ -46,9 +49,15 @@ fn find_pin(shape: Shape, column: Int) -> Int? {
     .min_by(k => planes[k].tolerance() / planes[k].normal[column].abs())
 }
 
-// Returns the row's squared distance without each column. It's infinite if the other values still
-// break an equation.
-pub fn Marginals.squared_distances(self, table: Matrix, row: Int) -> List<F64> {
+// Returns the row's distance without each column. It's infinite if the other values still break an
+// equation.
+pub fn Marginals.distances(self, table: Matrix, row: Int) -> List<F64> {
+  claim result.size == table.columns.size
+
+  @squared_distances(table, row).map(square => (square / @inflation).sqrt())
+}
+
+fn Marginals.squared_distances(self, table: Matrix, row: Int) -> List<F64> {
   deviations = @shape.moments.deviations(table, [row]).flatten()
   var whitened = sums_of_others(@axes, deviations)
   gaps = sums_of_others(@weights, deviations)

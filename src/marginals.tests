@@ -5,7 +5,8 @@ import ./samples
 // Measures the last row against all of the others.
 fn squares_of_last(rows: [List<F64>]) -> List<F64> {
   table = Matrix.of_rows(rows)
-  Marginals(Shape(table, samples.first_rows(rows.size - 1))).squared_distances(table, rows.size - 1)
+  shape = Shape(table, samples.first_rows(rows.size - 1))
+  Marginals(shape, 1.0).squared_distances(table, rows.size - 1)
 }
 
 // The same for one column, by a new fit to a table that doesn't have it.

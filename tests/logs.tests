@@ -144,3 +144,14 @@ test "a second clock that differs by more than the times' rounding gets no plane
   for edit row in rows { row.insert(at, row[1] + noise * rng.normal()) }
   expect find(rows, 0.1).planes.size == 1
 }
+
+test "the two planes together name the one wrong value, whatever its size" {
+  var rows = steady_log()
+  column = each(0..4)
+  rows[7][column] += each(1.0, 1e300)
+  [outlier] = find(rows, 0.1).outliers else panic("one row is flagged")
+  expect outlier.row == 7 and outlier.suspects.any(each => each.column == column)
+
+  // Only a wrong start and a wrong end look alike.
+  expect outlier.suspects.all(each => each.column == column or each.column + column == 2)
+}

@@ -1,0 +1,164 @@
+// The columns whose value alone could be an outlier's mistake.
+import outliers { Outlier, find }
+import random
+import ../src/plain
+import ../src/samples { Kind }
+
+fn Outlier.rounded_suspects(self) -> List<(Int, F64)> {
+  @suspects.map(each => (each.column, each.distance.round_to(4)))
+}
+
+fn Outlier.rounded_shares(self) -> List<(Int, F64)> {
+  @contributions.map(each => (each.column, each.share.round_to(3)))
+}
+
+// Adds a tenth row to nine good ones, and returns it as the only outlier.
+fn outlier_among(good: [List<Int>], last: [F64]) -> Outlier {
+  rows = good.map(row => row.map(value => F64(value))) + [copy last]
+  report = find(rows, 0.1, :distance(3.0))
+  expect report.core == samples.first_rows(9)
+  expect report.outliers.map(outlier => outlier.row) == [9]
+  report.outliers[0]
+}
+
+const scores: List<List<Int>> = [
+  [10, 11, 10],
+  [12, 12, 13],
+  [14, 13, 14],
+  [16, 17, 17],
+  [18, 18, 17],
+  [20, 19, 20],
+  [22, 23, 22],
+  [24, 24, 25],
+  [26, 25, 24],
+]
+
+// Height and span.
+const people: List<List<Int>> = [
+  [158, 157],
+  [162, 163],
+  [165, 164],
+  [168, 170],
+  [171, 170],
+  [174, 175],
+  [178, 177],
+  [182, 183],
+  [186, 185],
+]
+
+// Goods, shipping, their total, and weight.
+const orders: List<List<Int>> = [
+  [50, 8, 58, 3],
+  [60, 11, 71, 5],
+  [65, 7, 72, 4],
+  [70, 10, 80, 2],
+  [80, 9, 89, 6],
+  [85, 12, 97, 3],
+  [95, 8, 103, 5],
+  [100, 10, 110, 4],
+  [115, 6, 121, 4],
+]
+
+test "an ordinary but wrong value is the suspect, though it has no share" {
+  outlier = outlier_among(scores, [25.0, 18.0, 25.0])
+  expect outlier.distance.round_to(3) == 8.007
+  expect outlier.rounded_shares() == [(0, 0.629), (2, 0.371)]
+  expect outlier.rounded_suspects() == [(1, 1.2516)]
+}
+
+test "either value of an odd pair is a suspect, the nearer first" {
+  expect outlier_among(people, [181.0, 160.0]).rounded_suspects() == [(1, 0.8733), (0, 1.0655)]
+}
+
+test "a wild value is the only suspect, at the same distance" {
+  expect outlier_among(people, [181.0, each(1e30, 1e300)]).rounded_suspects() == [(1, 0.8733)]
+}
+
+test "a row that no one value accounts for has no suspects" {
+  outlier = outlier_among(people, [240.0, 240.0])
+  expect outlier.distance.round_to(4) == 6.3352 and outlier.suspects.is_empty()
+}
+
+fn suspects_off_plane(order: [F64]) -> List<(Int, F64)> {
+  outlier = outlier_among(orders, order)
+  expect outlier.distance == F64.infinity()
+  outlier.rounded_suspects()
+}
+
+test "a row that's off a plane can have suspects, and the plane's own column can be one" {
+  expect suspects_off_plane([100.0, 1.0, 110.0, 4.0]) == [(1, 1.0934)]
+  expect suspects_off_plane([100.0, 10.0, 89.0, 4.0]) == [(0, 0.4701), (2, 1.0934)]
+  expect suspects_off_plane([100.0, 10.0, 89.0, 40.0]).is_empty()
+}
+
+test "a huge order with an exact total has a cause, but no suspects" {
+  outlier = outlier_among(orders, [400.0, 9.0, 409.0, 4.0])
+  expect outlier.distance.round_to(4) == 14.2364
+  expect outlier.rounded_shares() == [(0, 1.0)] and outlier.suspects.is_empty()
+}
+
+test "a row on the plane can have a suspect outside its equation" {
+  outlier = outlier_among(orders, [100.0, 10.0, 110.0, 40.0])
+  expect outlier.distance.round_to(4) == 26.8804
+  expect outlier.rounded_suspects() == [(3, 1.0896)]
+}
+
+test "a table's only column is a suspect at distance 0, even right at the cutoff" {
+  step = each(0.0, 0.7)
+  rows =
+    List.filled_by(9, row => List.filled(1, step * F64(row))) + [List.filled(1, each(50.0, 1e300))]
+  report = find(rows, 0.1, :distance(each(0.0, 3.0)))
+  expect report.outliers.last()?.row == 9
+  for outlier in report.outliers {
+    expect outlier.suspects.map(each => (each.column, each.distance)) == [(0, 0.0)]
+  }
+}
+
+test "at a tie, the earlier column is first" {
+  twins = List.filled_by(9, row => List<Int>.filled(2, row))
+  suspects = outlier_among(twins, each([3.0, 5.0], [5.0, 3.0])).suspects
+  expect suspects.map(each => each.column) == [0, 1]
+  expect suspects[0].distance == suspects[1].distance
+}
+
+test "suspects are the columns whose textbook distance is within the cutoff" (seed: u32) {
+  var rng = random.new(Int(seed) + 2)
+  (kind, width) = ([Kind.normal, :clumped, :skewed][rng.below(3)], 1 + rng.below(6))
+  rows = samples.of_kind(kind, seed, 20 + rng.below(20), width)
+  report = find(rows, 0.25, :false_alarm_rate(0.2))
+  rounding = plain.rounding(report.center, report.covariance)
+  for outlier in report.outliers {
+    distances = List.filled_by(width, j => {
+      spread = plain.without(report.covariance, j).map(entries => plain.without(entries, j))
+      (values, center) = (plain.without(rows[outlier.row], j), plain.without(report.center, j))
+      plain.total(plain.distance_terms(values, center, spread)).sqrt()
+    })
+
+    within = samples.first_rows(width).filter(j => distances[j] <= report.cutoff)
+    expected = within.sorted_by(j => distances[j])
+    expect outlier.suspects.map(each => each.column) == expected
+    expect plain.are_near(
+      outlier.suspects.map(each => each.distance),
+      expected.map(j => distances[j]),
+      rounding,
+    )
+  }
+}
+
+test "if one value of a good row is spoiled, it's a suspect, in any kind of table" (
+  kind: Kind,
+  seed: u32,
+) {
+  var rng = random.new(Int(seed) + 2)
+  rows = samples.of_kind(kind, seed, 40, 1 + rng.below(6))
+  var spoiled = copy rows[0]
+  column = rng.below(spoiled.size)
+  spoiled[column] = rng.normal() * F64(10).powi(rng.below(if rng.chance(0.5) { 8 } else { 300 }))
+
+  report = find(rows + [spoiled], 0.25)
+  outlier = report.outliers.first_where(each => each.row == 40) else return
+  if report.distances[0] > report.cutoff { return }
+  expect outlier.suspects.any(
+    each => each.column == column and each.distance <= report.distances[0] + 1e-9
+  )
+}
