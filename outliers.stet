@@ -8,6 +8,7 @@
 pub module
 
 import math
+import parallel
 import ./src/calibration { Calibration }
 import ./src/contributions
 import ./src/core
@@ -239,19 +240,13 @@ fn flag(
     suspects.are_named_exactly(each.suspects, struck.distances(table, each.row), cutoff)
   }
 
-  var flagged = List<Outlier>()
-  for row, distance in distances {
-    if distance > cutoff {
-      flagged.push(Outlier {
-        row,
-        distance,
-        contributions: contributions.of(shape, table, row),
-        suspects: suspects.among(struck.distances(table, row), cutoff),
-      })
-    }
-  }
-
-  flagged
+  far_rows = List.filled_by(distances.size, row => Int(row)).filter(row => distances[row] > cutoff)
+  parallel.map(far_rows, row => Outlier {
+    row,
+    distance: distances[row],
+    contributions: contributions.of(shape, table, row),
+    suspects: suspects.among(struck.distances(table, row), cutoff),
+  })
 }
 
 spec fn is_good_input(rows: [List<F64>], bad_share: F64, cutoff: Cutoff) -> Bool {

@@ -33,7 +33,8 @@ pub fn carried(moments: Moments, rounding: [F64]) -> List<F64> {
   axes = matrix.identity(rounding.size)
   var noise = List.filled(rounding.size, 0.0)
   var left = List.filled_by(rounding.size, j => {
-    Remainder { normal: axes[j], across: moments.root[j], spread: moments.spread(j) }
+    spread = moments.spread(j)
+    Remainder { normal: axes[j], across: moments.root[j], thickness: spread, spread }
   })
 
   // This is 1 over the variance that each fitted column shares with no other fitted one.
@@ -41,7 +42,7 @@ pub fn carried(moments: Moments, rounding: [F64]) -> List<F64> {
   loop {
     for flat in left.filter(each => each.is_flat(rounding)) {
       allowed = in_sum(flat.normal, rounding)
-      passed = of_plane(allowed, flat.thickness())
+      passed = of_plane(allowed, flat.thickness)
       for j, weight in flat.normal {
         if is_needed(weight, inverse_variances[j], allowed) {
           noise[j] = max(noise[j], passed / weight.abs())
@@ -51,25 +52,24 @@ pub fn carried(moments: Moments, rounding: [F64]) -> List<F64> {
 
     left.retain(each => not each.is_flat(rounding))
     fitted = left.remove(next_to_fit(left) else return noise)
-    thickness = fitted.thickness()
+    thickness = fitted.thickness
     for j, weight in fitted.normal { inverse_variances[j] += (weight / thickness).powi(2) }
     for edit each in left {
       amount = math.dot(each.across, fitted.across) / thickness / thickness
       add_scaled(edit each.across, -amount, fitted.across)
       add_scaled(edit each.normal, -amount, fitted.normal)
+      each.thickness = matrix.length(each.across)
     }
   }
 }
 
 // The part of a column that the fitted ones don't explain, and the sum of columns that gives it.
-data Remainder { normal: List<F64>, across: List<F64>, spread: F64 }
+data Remainder { normal: List<F64>, across: List<F64>, thickness: F64, spread: F64 }
 
-fn Remainder.thickness(self) -> F64 { matrix.length(@across) }
-
-fn Remainder.is_flat(self, rounding: [F64]) -> Bool { @thickness() <= in_sum(@normal, rounding) }
+fn Remainder.is_flat(self, rounding: [F64]) -> Bool { @thickness <= in_sum(@normal, rounding) }
 
 fn next_to_fit(left: [Remainder]) -> Int? {
-  shares = left.map(each => each.thickness() / each.spread)
+  shares = left.map(each => each.thickness / each.spread)
   largest = try shares.max()
   shares.find_where(share => share >= thin_share * largest)
 }
