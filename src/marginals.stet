@@ -7,6 +7,9 @@ import ./matrix { Matrix, add_scaled }
 import ./noise
 import ./shape { Shape }
 
+// Distances that differ by no more than this share are the same, but for rounding.
+const tie_share = 1e-13
+
 // The lists have an entry for each column, in the units of the shape's moments.
 pub type Marginals {
   shape: Shape,
@@ -54,7 +57,20 @@ fn find_pin(shape: Shape, column: Int) -> Int? {
 pub fn Marginals.distances(self, table: Matrix, row: Int) -> List<F64> {
   claim result.size == table.columns.size
 
-  @squared_distances(table, row).map(square => (square / @inflation).sqrt())
+  with_exact_ties(@squared_distances(table, row).map(square => (square / @inflation).sqrt()))
+}
+
+// Each column's distance comes from different sums, so rounding would otherwise settle a tie.
+fn with_exact_ties(take distances: List<F64>) -> List<F64> {
+  for j in 0..distances.size {
+    distance = distances[j]
+    if distances[..j].find_where(each => (each / distance - 1.0).abs() <= tie_share)
+        is some(earlier) {
+      distances[j] = distances[earlier]
+    }
+  }
+
+  distances
 }
 
 fn Marginals.squared_distances(self, table: Matrix, row: Int) -> List<F64> {

@@ -121,6 +121,16 @@ test "at a tie, the earlier column is first" {
   expect suspects[0].distance == suspects[1].distance
 }
 
+test "rounding doesn't break a tie, in a table that's the same with its columns swapped" (
+  seed: u32,
+) {
+  pairs = samples.correlated(seed, 10, 2, 0.9)
+  rows = pairs + pairs.map(row => row.reversed()) + [List.filled(2, 50.0)]
+  distance = find(rows, 0.05).distances[20]
+  outlier = find(rows, 0.05, :distance(distance.nextafter(0.0))).outliers[0]
+  expect outlier.suspects.map(each => each.column) == [0, 1]
+}
+
 test "suspects are the columns whose textbook distance is within the cutoff" (seed: u32) {
   var rng = random.new(Int(seed) + 2)
   (kind, width) = ([Kind.normal, :clumped, :skewed][rng.below(3)], 1 + rng.below(6))
