@@ -17,7 +17,11 @@ fn make_rows(row_count: Size, width: Size) -> List<List<F64>> {
 }
 
 fn is_right(row_count: Size, width: Size) -> Bool {
-  rows = make_rows(row_count, width)
+  var rows = make_rows(row_count, width)
+
+  // The first row is central instead, but for one wild value.
+  rows[0] = List.filled(width - 1, 0.0) + [3.0]
+  rows[0][1] = 1e300
   started = Clock.monotonic()
   report = outliers.find(rows, 0.25)
   elapsed = Clock.monotonic() - started
@@ -28,6 +32,7 @@ fn is_right(row_count: Size, width: Size) -> Bool {
   Console.print("{row_count} by {width} in {elapsed}: {caught} caught, {false_alarms} false alarms")
   caught == row_count / 10
     and false_alarms <= row_count / 40
+    and report.outliers[0].suspects.map(suspect => suspect.column) == [1]
     and report.planes is [plane]
     and plane.equation(names) == "x{width - 1} = x0 + x1 + 3"
     and plane.tolerance < 1e-11

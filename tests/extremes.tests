@@ -119,6 +119,7 @@ test "any mix of awkward values gets a sound report or a refusal" (seed: u32) {
   expect report.log_determinants.all(value => value < F64.infinity())
   for outlier in report.outliers {
     expect plain.total(outlier.contributions.map(each => each.share)).is_near(1.0, 1e-12)
+    expect outlier.suspects.all(each => 0.0 <= each.distance <= report.cutoff)
   }
 }
 
