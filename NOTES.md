@@ -37,4 +37,4 @@ None.
 - A column's share is the size of its term in the squared distance, over the total size of the terms. For a row that's off some planes, the terms are those of their equations, and each plane counts equally. A column with no share isn't listed.
 - A row's distance without a column is by the reported center and covariance with that column struck out. Nothing is refitted or rescaled, and the struck value's size makes no difference. In a table of one column, it's 0.
 - With a flat core, that distance is infinite if the other values still break an equation among the other columns, and is otherwise measured within the planes. An equation that comes from combining two planes has both of their tolerances.
-- Suspects come with the least distance first, and at a tie the earlier column.
+- Suspects come with the least distance first, and at a tie the earlier column. Distances that agree to 13 digits are a tie, and are given as the same number.

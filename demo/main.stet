@@ -13,6 +13,13 @@ fn print_report(title: Str, names: [Str], rows: [List<F64>], report: Report) {
 
     Console.print("  row {outlier.row}: {describe(names, rows[outlier.row])}")
     Console.print("    distance {outlier.distance.round_to(1)}, from {causes.join(" and ")}")
+    for suspect in outlier.suspects {
+      Console.print(
+        "    suspect {names[suspect.column]}: distance {suspect.distance.round_to(1)} without it"
+      )
+    }
+
+    if outlier.suspects.is_empty() { Console.print("    no single value accounts for it") }
   }
 }
 
