@@ -6,11 +6,13 @@ None.
 ## Rules that must always hold
 1. The core holds exactly the stated number of my rows, and none of them twice.
 2. Refinement never increases the core's covariance determinant beyond rounding.
-3. A row is flagged exactly when its distance passes the cutoff.
+3. A row is flagged exactly when its distance passes its own cutoff.
 4. A core that lies flat in a plane is reported with that plane's equation, and every core row satisfies it. A row that obeys the planes but for rounding isn't put off them.
 5. The center, the covariance and the distances all describe the core that is reported.
 6. Wild rows within the bad share can't drag the center away just by being large, as long as the core is bigger than their number plus that of the columns. That goes for a column that's 0 in every good row too, where a value of size 1e15 or more is wild, whatever its units.
-7. A column is an outlier's suspect exactly when the row, without that column, is within the cutoff.
+7. A column that an outlier has is its suspect exactly when the row, without that column, is within its own cutoff.
+8. Rows with gaps never change the fit, or the results of any other row.
+9. A row with its estimates filled in is on the planes, and at its reported distance, but for rounding.
 
 ## Other rules
 - A bad share of 0.5 or more is refused, and so is a core with no more rows than columns, since any such rows lie in a plane.
@@ -38,3 +40,9 @@ None.
 - A row's distance without a column is by the reported center and covariance with that column struck out. Nothing is refitted or rescaled, and the struck value's size makes no difference. In a table of one column, it's 0.
 - With a flat core, that distance is infinite if the other values still break an equation among the other columns, and is otherwise measured within the planes. An equation that comes from combining two planes has both of their tolerances.
 - Suspects come with the least distance first, and at a tie the earlier column. Distances that agree to 13 digits are a tie, and are given as the same number.
+- A suspect's `expected` value is the estimate that its column would get if it were missing as well.
+- In a table with gaps, the core comes from the complete rows, and the bad share is a share of those. If that core would have no more rows than columns, the refusal gives the number of complete rows and the column with the most gaps, the earlier at a tie. Any other fault in the input is reported first.
+- A row with gaps is measured by the reported center and covariance with its missing columns struck out, and a row with no values is at 0. With a flat core, it's infinitely far if it breaks an equation among the columns that it has, even one that comes from combining planes.
+- A cutoff that's given as a distance is every row's. For a rate, a row with gaps has its own, which flags about that share of clean rows. It's 0 if the row has no values, or the planes fix them all.
+- The contributions and suspects of a row with gaps are as if its columns were the only ones, and go by its own cutoff.
+- A row's estimates are the values that together bring it nearest to the center, while keeping it on the planes. A row that's infinitely far gets none.
