@@ -237,7 +237,7 @@ fn flag(
 ) -> List<Outlier> {
   claim are_flagged_exactly(result, distances, cutoff)
   claim every each in result {
-    suspects.are_named_exactly(each.suspects, struck.distances(table, each.row), cutoff)
+    suspects.are_named_exactly(each.suspects, struck.candidates(table, each.row), cutoff)
   }
 
   far_rows = List.filled_by(distances.size, row => Int(row)).filter(row => distances[row] > cutoff)
@@ -245,7 +245,7 @@ fn flag(
     row,
     distance: distances[row],
     contributions: contributions.of(shape, table, row),
-    suspects: suspects.among(struck.distances(table, row), cutoff),
+    suspects: suspects.among(struck.candidates(table, row), cutoff),
   })
 }
 
@@ -286,7 +286,7 @@ spec fn Report.describes_its_core(self, table: Matrix) -> Bool {
 spec fn Report.names_its_suspects(self, table: Matrix) -> Bool {
   struck = Marginals(Shape(table, @core), calibration_of(table, @core).inflation())
   every each in @outliers {
-    suspects.are_named_exactly(each.suspects, struck.distances(table, each.row), @cutoff)
+    suspects.are_named_exactly(each.suspects, struck.candidates(table, each.row), @cutoff)
   }
 }
 

@@ -6,9 +6,7 @@ import math
 import ./matrix { Matrix, add_scaled }
 import ./noise
 import ./shape { Shape }
-
-// Distances that differ by no more than this share are the same, but for rounding.
-const tie_share = 1e-13
+import ./suspects { Suspect }
 
 // The lists have an entry for each column, in the units of the shape's moments.
 pub type Marginals {
@@ -52,44 +50,40 @@ fn find_pin(shape: Shape, column: Int) -> Int? {
     .min_by(k => planes[k].tolerance() / planes[k].normal[column].abs())
 }
 
-// Returns the row's distance without each column. It's infinite if the other values still break an
-// equation.
-pub fn Marginals.distances(self, table: Matrix, row: Int) -> List<F64> {
+// Returns the row's distance without each column, and the value that it should have there. The
+// distance is infinite if the other values still break an equation.
+pub fn Marginals.candidates(self, table: Matrix, row: Int) -> List<Suspect> {
   claim result.size == table.columns.size
+  claim every column, each in result { each.column == column }
 
-  with_exact_ties(@squared_distances(table, row).map(square => (square / @inflation).sqrt()))
+  nearest = @nearest(table, row)
+  suspects.with_exact_ties(List.filled_by(nearest.size, column => Suspect {
+    column,
+    distance: (nearest[column].square / @inflation).sqrt(),
+    expected: @shape.moments.value_at(column, nearest[column].deviation),
+  }))
 }
 
-// Each column's distance comes from different sums, so rounding would otherwise settle a tie.
-fn with_exact_ties(take distances: List<F64>) -> List<F64> {
-  for j in 0..distances.size {
-    distance = distances[j]
-    if distances[..j].find_where(each => (each / distance - 1.0).abs() <= tie_share)
-        is some(earlier) {
-      distances[j] = distances[earlier]
-    }
-  }
+// The least squared distance that a row can get by changing one column, and where it gets that.
+data Nearest { square: F64, deviation: F64 }
 
-  distances
-}
-
-fn Marginals.squared_distances(self, table: Matrix, row: Int) -> List<F64> {
+fn Marginals.nearest(self, table: Matrix, row: Int) -> List<Nearest> {
   deviations = @shape.moments.deviations(table, [row]).flatten()
   var whitened = sums_of_others(@axes, deviations)
   gaps = sums_of_others(@weights, deviations)
   sizes = sums_of_others(@weight_sizes, deviations.map(deviation => deviation.abs()))
-  List.filled_by(table.columns.size, j => @square_without(j, edit whitened[j], gaps[j], sizes[j]))
+  List.filled_by(table.columns.size, j => @nearest_by(j, edit whitened[j], gaps[j], sizes[j]))
 }
 
 // Takes what the other columns add up to: the whitened deviations, and each plane's gap and the
 // size of its terms.
-fn Marginals.square_without(
+fn Marginals.nearest_by(
   self,
   column: Int,
   edit whitened: [F64],
   gaps: [F64],
   sizes: [F64],
-) -> F64 {
+) -> Nearest {
   (axis, weights) = (@axes[column][..], @weights[column][..])
   var value = 0.0, leeway = 0.0
   if @pins[column] is some(pin) {
@@ -107,14 +101,15 @@ fn Marginals.square_without(
 
   // The values are finite, so a NaN comes from terms that overflowed.
   square = math.dot(whitened, whitened)
-  if square.is_nan() { return F64.infinity() }
+  unreachable = Nearest { square: F64.infinity(), deviation: value }
+  if square.is_nan() { return unreachable }
   for k, constraint in @shape.constraints {
     term = weights[k] * value
     miss = (gaps[k] + term).abs() - weights[k].abs() * leeway
-    if not constraint.holds(miss, sizes[k] + term.abs(), square) { return F64.infinity() }
+    if not constraint.holds(miss, sizes[k] + term.abs(), square) { return unreachable }
   }
 
-  square
+  Nearest { square, deviation: value }
 }
 
 // Returns a weighted sum of the vectors, with each left out in turn. Taking one back out of the

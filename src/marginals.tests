@@ -6,7 +6,7 @@ import ./samples
 fn squares_of_last(rows: [List<F64>]) -> List<F64> {
   table = Matrix.of_rows(rows)
   shape = Shape(table, samples.first_rows(rows.size - 1))
-  Marginals(shape, 1.0).squared_distances(table, rows.size - 1)
+  Marginals(shape, 1.0).nearest(table, rows.size - 1).map(each => each.square)
 }
 
 // The same for one column, by a new fit to a table that doesn't have it.

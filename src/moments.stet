@@ -55,6 +55,11 @@ pub fn Moments.deviations(self, table: Matrix, rows: [Int]) -> List<List<F64>> {
   })
 }
 
+// Turns a deviation back into a value in the table's own units.
+pub fn Moments.value_at(self, column: Int, deviation: F64) -> F64 {
+  (@mean[column] + deviation) * @units[column]
+}
+
 // Returns a column's standard deviation, in its unit.
 pub fn Moments.spread(self, column: Int) -> F64 { matrix.length(@root[column]) }
 

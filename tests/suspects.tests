@@ -103,6 +103,35 @@ test "a row on the plane can have a suspect outside its equation" {
   expect outlier.rounded_suspects() == [(3, 1.0896)]
 }
 
+fn Outlier.rounded_expected(self) -> List<(Int, F64)> {
+  @suspects.map(each => (each.column, each.expected.round_to(4)))
+}
+
+test "a suspect has the value that the other columns lead one to expect, whatever its own" {
+  outlier = outlier_among(scores, [25.0, each(18.0, 1e300), 25.0])
+  expect outlier.rounded_expected() == [(1, 24.8158)]
+}
+
+test "a suspect in an equation is expected to meet it" {
+  outlier = outlier_among(orders, [100.0, 10.0, 89.0, 4.0])
+  expect outlier.rounded_expected() == [(0, 79.0), (2, 110.0)]
+}
+
+test "with its expected value, a row is at the suspect's textbook distance" (seed: u32) {
+  var rng = random.new(Int(seed) + 2)
+  rows = samples.of_kind(:skewed, seed, 30, 1 + rng.below(6))
+  report = find(rows, 0.25, :false_alarm_rate(0.2))
+  rounding = plain.rounding(report.center, report.covariance)
+  for outlier in report.outliers {
+    for suspect in outlier.suspects {
+      var mended = copy rows[outlier.row]
+      mended[suspect.column] = suspect.expected
+      square = plain.total(plain.distance_terms(mended, report.center, report.covariance))
+      expect square.is_near(suspect.distance.powi(2), rounding * (1.0 + square))
+    }
+  }
+}
+
 test "a table's only column is a suspect at distance 0, even right at the cutoff" {
   step = each(0.0, 0.7)
   rows =
