@@ -15,23 +15,9 @@ fn refitted_square(rows: [List<F64>], column: Int) -> F64 {
   Shape(table, samples.first_rows(rows.size - 1)).squared_distances(table)[rows.size - 1]
 }
 
-// Returns whole numbers with up to three planes. The last row has up to two wrong values.
-fn drawn_rows(edit rng: random.Rng) -> List<List<F64>> {
-  free_count = 2 + rng.below(3)
-  var rows = List.filled_by(20, _ => List.filled_by(free_count, _ => F64(rng.below(100))))
-  for _ in 0..rng.below(4) {
-    factors = rows[0].map(_ => if rng.chance(0.4) { 0.0 } else { F64(rng.below(7) - 3) })
-    (at, constant) = (rng.below(factors.size + 1), F64(rng.below(3)))
-    for edit row in rows { row.insert(at, math.dot(factors, row) + constant) }
-  }
-
-  for _ in 0..rng.below(3) { rows[19][rng.below(rows[0].size)] += F64(1 + rng.below(50)) }
-  rows
-}
-
 test "striking a column out matches a fit that never had it, with any planes" (seed: u32) {
   var rng = random.new(seed)
-  rows = drawn_rows(edit rng)
+  rows = samples.with_planes(edit rng)
   for column, square in squares_of_last(rows) {
     expected = refitted_square(rows, column)
     expect square.is_finite() == expected.is_finite()
@@ -42,7 +28,7 @@ test "striking a column out matches a fit that never had it, with any planes" (s
 test "the struck value makes no difference at all" (seed: u32) {
   var rng = random.new(seed)
   unit = F64(10).powi(rng.below(21) - 10)
-  var rows = drawn_rows(edit rng).map(row => row.map(value => value * unit))
+  var rows = samples.with_planes(edit rng).map(row => row.map(value => value * unit))
   column = rng.below(rows[0].size)
   expected = squares_of_last(rows)[column]
   for value in [0.0, 1e17, -1e30, 1e300, F64.max_value()] {

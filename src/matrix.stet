@@ -30,6 +30,15 @@ pub simd fn add_scaled(edit target: [F64], factor: F64, source: [F64]) {
   for i in 0..target.size { target[i] += factor * source[i] }
 }
 
+// The same, but where `source` is 0 it leaves `target` alone, even if the factor has overflowed.
+pub simd fn add_scaled_sparse(edit target: [F64], factor: F64, source: [F64]) {
+  require target.size == source.size
+
+  for i in 0..target.size {
+    target[i] += if source[i] == 0.0 { 0.0 } else { factor * source[i] }
+  }
+}
+
 pub fn length(vector: [F64]) -> F64 { math.dot(vector, vector).sqrt() }
 
 // Returns the dot product of each pair of columns.

@@ -1,4 +1,5 @@
 // Rows for the tests.
+import math
 import random
 import ./plain
 
@@ -35,6 +36,20 @@ pub fn with_clump(seed: Int, row_count: Size, width: Size, clump_size: Size) -> 
     }
   }
 
+  rows
+}
+
+// Returns whole numbers with up to three planes. The last row has up to two wrong values.
+pub fn with_planes(edit rng: random.Rng) -> List<List<F64>> {
+  free_count = 2 + rng.below(3)
+  var rows = List.filled_by(20, _ => List.filled_by(free_count, _ => F64(rng.below(100))))
+  for _ in 0..rng.below(4) {
+    factors = rows[0].map(_ => if rng.chance(0.4) { 0.0 } else { F64(rng.below(7) - 3) })
+    (at, constant) = (rng.below(factors.size + 1), F64(rng.below(3)))
+    for edit row in rows { row.insert(at, math.dot(factors, row) + constant) }
+  }
+
+  for _ in 0..rng.below(3) { rows[19][rng.below(rows[0].size)] += F64(1 + rng.below(50)) }
   rows
 }
 

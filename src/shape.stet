@@ -29,7 +29,8 @@ pub type Shape {
   pub readonly inverse_variances: List<F64>,
 }
 
-// A plane through the mean. Its normal is 1 at `column`, and otherwise 0 outside the free columns.
+// A plane through the mean. Its normal is 1 at `column`, and otherwise 0 outside the free columns,
+// unless it comes from `combine`.
 pub type Constraint {
   column: Int,
   pub readonly normal: List<F64>,
@@ -202,6 +203,64 @@ pub fn Shape.whitened_axes(self) -> List<List<F64>> {
   List.filled_by(block.size, j => @free_columns.map(column => block[column][j]))
 }
 
+// Returns one row's whitened deviations.
+pub fn Shape.whitened(self, deviations: [F64]) -> List<F64> {
+  var whitened = List.filled(@free_columns.size, 0.0)
+  for k, column in @free_columns {
+    whitened[k] = (deviations[column] - math.dot(@factor[k][..k], whitened[..k])) / @factor[k][k]
+  }
+
+  whitened
+}
+
+// Adds a multiple of one plane to another. The sum has the rounding of all of its parts, and no
+// term that's under that.
+pub fn Shape.combine(self, plane: Constraint, factor: F64, other: Constraint) -> Constraint {
+  var sum = Constraint { ..plane, rounding: 0.0, noise: 0.0, doubt: 0.0, is_carried: false }
+  add_scaled(edit sum.normal, factor, other.normal)
+  var tolerance = 0.0
+  for part in @constraints {
+    times = sum.multiple_of(part)
+    if times == 0.0 { continue }
+    tolerance += times * part.tolerance()
+    sum.rounding += times * part.rounding
+    sum.noise += times * part.noise
+    sum.doubt += part.doubt
+    sum.is_carried = sum.is_carried or part.is_carried
+  }
+
+  sum.widest_gap = tolerance - 2.0 * sum.rounding
+  for j in 0..sum.normal.size {
+    if j == sum.column or sum.normal[j] == 0.0 { continue }
+    if sum.normal[j].abs() * @moments.spread(j) <= sum.rounding { sum.normal[j] = 0.0 }
+  }
+
+  sum
+}
+
+// Returns the total size of a row's terms in the planes that one was combined from. Terms that
+// cancel in the sum still leave their rounding there.
+pub fn Shape.size_in_parts(self, plane: Constraint, deviations: [F64]) -> F64 {
+  math.sum_of(@constraints, part => {
+    times = plane.multiple_of(part)
+    if times == 0.0 { return 0.0 }
+    times * math.sum_of_pairs(part.normal, deviations, (weight, each) => term(weight, each).abs())
+  })
+}
+
+// Returns how much of one of the core's planes is in this one. No other has that plane's column.
+fn Constraint.multiple_of(self, part: Constraint) -> F64 { @normal[part.column].abs() }
+
+// Returns how far one row is from the plane.
+pub fn Constraint.gap(self, deviations: [F64]) -> F64 {
+  math.sum_of_pairs(@normal, deviations, (weight, deviation) => term(weight, deviation))
+}
+
+// A column that isn't in an equation adds nothing, even if its deviation has overflowed.
+fn term(weight: F64, deviation: F64) -> F64 {
+  if weight == 0.0 { 0.0 } else { weight * deviation }
+}
+
 fn as_block(row: [F64]) -> List<List<F64>> { row.map(value => List.filled(1, value)) }
 
 simd fn Shape.measure_block(self, take block: List<List<F64>>, edit distances: [F64]) {
@@ -316,6 +375,9 @@ simd fn Constraint.gaps(self, block: [List<F64>]) -> (List<F64>, List<F64>) {
 pub fn Constraint.holds(self, miss: F64, size: F64, squared_distance: F64) -> Bool {
   miss - @slack(size, squared_distance) <= @tolerance()
 }
+
+// Returns how much a row may miss by for rounding alone, given the size of its terms.
+pub fn Constraint.allowance(self, size: F64) -> F64 { @tolerance() + @slack(size, 0.0) }
 
 // Returns how much more a row may miss by for being far along the plane, given the size of its
 // terms. They have rounding of their own, and the core's noise may have tilted the plane.

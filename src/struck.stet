@@ -1,0 +1,123 @@
+// Measures a row that lacks some columns, and says what their values should be.
+//
+// Striking columns out of a covariance gives the same distance as giving the row the values there
+// that bring it nearest. So the one fit serves for any gaps, and for a flat core too.
+import math
+import ./matrix { add_scaled, add_scaled_sparse }
+import ./noise
+import ./shape { Constraint, Shape }
+
+// A shape with some columns struck out. Everything here is in the units of its moments, and a row
+// is given by its deviations from the mean, with 0 in each struck column.
+pub type Struck {
+  shape: read Shape,
+  // The planes that still hold among the other columns.
+  planes: List<Constraint>,
+  // One for each struck column.
+  moves: List<Move> = [],
+}
+
+// A row with its struck columns filled in.
+pub data Filled { deviations: List<F64>, whitened: List<F64> }
+
+// The way that a row moves with one struck column, while those that were struck earlier keep their
+// best values.
+data Move {
+  column: Int,
+  axis: Filled,
+  // The plane that says how far to move. If none does, the row moves to where it's nearest.
+  pin: Constraint?,
+  // What one unit of the move adds to `pull`.
+  pull_per_unit: F64,
+}
+
+// Of the planes that could fix a column, this uses the one that's most exact for the given row.
+pub fn Struck.new(shape: Shape, missing: [Int], row: [F64]) -> Struck {
+  var struck = Struck { shape, planes: shape.constraints }
+
+  // A plane's own column is its last. If that's missing, the plane is combined with no other.
+  for column in reverse missing { struck.strike(column, row) }
+  struck
+}
+
+fn Struck.strike(edit self, column: Int, row: [F64]) {
+  axis = @axis(column)
+  weights = @planes.map(plane => plane.gap(axis.deviations))
+  inverse_variance = math.dot(axis.whitened, axis.whitened)
+  best = List
+    .filled_by(weights.size, k => Int(k))
+    .filter(k => noise.is_needed(weights[k], inverse_variance, @planes[k].rounding))
+    .min_by(k => @planes[k].allowance(@shape.size_in_parts(@planes[k], row)) / weights[k].abs())
+
+  some(at) = best else {
+    @moves.push(Move { column, axis, pin: none, pull_per_unit: inverse_variance })
+    return
+  }
+
+  // The other planes hold without this column, once the pin has been put in for it.
+  pin = copy @planes[at]
+  for k, weight in weights {
+    if k == at or weight == 0.0 { continue }
+    @planes[k] = @shape.combine(@planes[k], -weight / weights[at], pin)
+  }
+
+  _ = @planes.remove(at)
+  @moves.push(Move { column, axis, pin, pull_per_unit: weights[at] })
+}
+
+// Returns what one unit of a column that isn't struck adds to a filled row.
+fn Struck.axis(self, column: Int) -> Filled {
+  var unit = List.filled(@shape.moments.units.size, 0.0)
+  unit[column] = 1.0
+  @fill(unit)
+}
+
+// Returns how many of the other columns the planes leave free.
+pub fn Struck.dimensions(self) -> Size { @shape.moments.units.size - @moves.size - @planes.size }
+
+// Gives the struck columns the values that bring a row nearest, as far as the planes allow.
+pub fn Struck.fill(self, take row: List<F64>) -> Filled {
+  var filled = Filled { deviations: row, whitened: [] }
+
+  // With a thin core, one pass leaves too much rounding.
+  for _ in 0..2 {
+    filled.whitened = @shape.whitened(filled.deviations)
+    for move in @moves {
+      amount = -move.pull(filled) / move.pull_per_unit
+      add_scaled(edit filled.whitened, amount, move.axis.whitened)
+      add_scaled_sparse(edit filled.deviations, amount, move.axis.deviations)
+    }
+  }
+
+  filled
+}
+
+// This is 0 once the move's column has its best value.
+fn Move.pull(self, row: Filled) -> F64 {
+  if @pin is some(plane) {
+    plane.gap(row.deviations)
+  } else {
+    math.dot(row.whitened, @axis.whitened)
+  }
+}
+
+// Takes a row before and after it's filled. Its squared distance is infinite if it's off a plane.
+pub fn Struck.squared_distance(self, row: [F64], filled: Filled) -> F64 {
+  square = @square_within(filled)
+  if @planes.all(plane => @is_on(plane, row, filled, square)) { square } else { F64.infinity() }
+}
+
+fn Struck.square_within(self, filled: Filled) -> F64 {
+  // Rounding mustn't take a row with no freedom past its cutoff of 0.
+  if @dimensions() == 0 { return 0.0 }
+
+  // The values are finite, so a NaN comes from terms that overflowed.
+  square = math.dot(filled.whitened, filled.whitened)
+  if square.is_nan() { F64.infinity() } else { square }
+}
+
+// The size of the terms leaves out the estimates. A wild value in another column makes those wild
+// too, and that would excuse any miss.
+fn Struck.is_on(self, plane: Constraint, row: [F64], filled: Filled, square: F64) -> Bool {
+  plane.holds(plane.gap(filled.deviations).abs(), @shape.size_in_parts(plane, row), square)
+}
