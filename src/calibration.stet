@@ -30,6 +30,20 @@ pub fn Calibration.cutoff(self, false_alarm_rate: F64) -> F64 {
   ((freedom + p - 1.0) * odds).sqrt()
 }
 
+// The same for a row that had no part in the fit, and has only `kept` of the dimensions. Its
+// squared distance is Hotelling's T-squared, with a little more for the error in the center.
+pub fn Calibration.cutoff_with_gaps(self, false_alarm_rate: F64, kept: Size) -> F64 {
+  require kept <= @dimensions
+
+  if kept == 0 { return 0.0 }
+  freedom = @degrees_of_freedom() + F64(@dimensions - kept)
+  scale = (freedom + F64(kept) - 1.0) * (1.0 + 1.0 / F64(@core_size))
+  quantile = beta_quantile(false_alarm_rate, freedom / 2.0, F64(kept) / 2.0)
+
+  // With the roots taken apart, no rate is so small that this overflows.
+  (scale * (1.0 - quantile)).sqrt() / quantile.sqrt()
+}
+
 // The first term is right for long tables. The second was chosen by simulation, for short ones,
 // since the published corrections break down with many columns.
 fn Calibration.degrees_of_freedom(self) -> F64 {
