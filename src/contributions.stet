@@ -13,7 +13,11 @@ pub fn of(shape: Shape, table: Matrix, row: Int) -> List<Contribution> {
   deviations = shape.moments.deviations(table, [row]).flatten()
   var sums = shape.broken_normals(deviations)
   if sums.is_empty() { sums.push(shape.apply_inverse(direction(deviations))) }
+  of_sums(sums, deviations)
+}
 
+// Shares out the terms of some weighted sums of a row's deviations, with each sum counting equally.
+pub fn of_sums(sums: [List<F64>], deviations: [F64]) -> List<Contribution> {
   var shares = List.filled(deviations.size, 0.0)
   for weights in sums {
     matrix.add_scaled(edit shares, 1.0 / F64(sums.size), term_shares(weights, deviations))
@@ -36,7 +40,7 @@ fn term_shares(weights: [F64], deviations: [F64]) -> List<F64> {
 }
 
 // Scales a vector so that its largest entry has size 1. If some overflowed, only those are left.
-fn direction(vector: [F64]) -> List<F64> {
+pub fn direction(vector: [F64]) -> List<F64> {
   largest = vector.map(entry => entry.abs()).max() else panic("a table has a column")
   vector.map(entry => if entry.abs() == largest { entry.sign() } else { entry / largest })
 }

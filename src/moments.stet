@@ -55,6 +55,11 @@ pub fn Moments.deviations(self, table: Matrix, rows: [Int]) -> List<List<F64>> {
   })
 }
 
+// Returns how far a value is from its column's mean, in that column's unit.
+pub fn Moments.deviation_of(self, column: Int, value: F64) -> F64 {
+  value / @units[column] - @mean[column]
+}
+
 // Turns a deviation back into a value in the table's own units.
 pub fn Moments.value_at(self, column: Int, deviation: F64) -> F64 {
   (@mean[column] + deviation) * @units[column]

@@ -32,7 +32,7 @@ pub type Shape {
 // A plane through the mean. Its normal is 1 at `column`, and otherwise 0 outside the free columns,
 // unless it comes from `combine`.
 pub type Constraint {
-  column: Int,
+  pub readonly column: Int,
   pub readonly normal: List<F64>,
   pub readonly rounding: F64,
   // How much of that rounding may really be in the core, and the share of a weight that it leaves

@@ -33,21 +33,40 @@ data Move {
 
 // Of the planes that could fix a column, this uses the one that's most exact for the given row.
 pub fn Struck.new(shape: Shape, missing: [Int], row: [F64]) -> Struck {
+  Struck.by(shape, missing, (plane, weight) => {
+    plane.allowance(shape.size_in_parts(plane, row)) / weight.abs()
+  })
+}
+
+// This uses the earliest, which leaves the planes as a fit to the other columns would write them.
+// Each then gives one column in terms of earlier ones that no plane determines.
+pub fn Struck.as_written(shape: Shape, missing: [Int]) -> Struck {
+  Struck.by(shape, missing, (plane, _) => F64(plane.column))
+}
+
+fn Struck.by(shape: Shape, missing: [Int], rank: fn(Constraint, F64) -> F64) -> Struck {
   var struck = Struck { shape, planes: shape.constraints }
 
   // A plane's own column is its last. If that's missing, the plane is combined with no other.
-  for column in reverse missing { struck.strike(column, row) }
+  for column in reverse missing { struck.strike(column, rank) }
   struck
 }
 
-fn Struck.strike(edit self, column: Int, row: [F64]) {
+// Strikes out one more column, for a row that's near the center.
+pub fn Struck.without(take self, column: Int) -> Struck {
+  @strike(column, (plane, weight) => plane.tolerance() / weight.abs())
+  self
+}
+
+// `rank` takes a plane and the column's weight in it, and is least for the one to use.
+fn Struck.strike(edit self, column: Int, rank: fn(Constraint, F64) -> F64) {
   axis = @axis(column)
   weights = @planes.map(plane => plane.gap(axis.deviations))
   inverse_variance = math.dot(axis.whitened, axis.whitened)
   best = List
     .filled_by(weights.size, k => Int(k))
     .filter(k => noise.is_needed(weights[k], inverse_variance, @planes[k].rounding))
-    .min_by(k => @planes[k].allowance(@shape.size_in_parts(@planes[k], row)) / weights[k].abs())
+    .min_by(k => rank(@planes[k], weights[k]))
 
   some(at) = best else {
     @moves.push(Move { column, axis, pin: none, pull_per_unit: inverse_variance })
@@ -105,6 +124,22 @@ fn Move.pull(self, row: Filled) -> F64 {
 pub fn Struck.squared_distance(self, row: [F64], filled: Filled) -> F64 {
   square = @square_within(filled)
   if @planes.all(plane => @is_on(plane, row, filled, square)) { square } else { F64.infinity() }
+}
+
+// Returns the normals of the planes that a row is off.
+pub fn Struck.broken_normals(self, row: [F64]) -> List<List<F64>> {
+  filled = @fill(row)
+  square = @square_within(filled)
+  @planes.filter(plane => not @is_on(plane, row, filled, square)).map(plane => plane.normal)
+}
+
+// Multiplies a row by the inverse of the covariance of the columns that are left free.
+pub fn Struck.apply_inverse(self, row: [F64]) -> List<F64> {
+  whitened = @fill(row).whitened
+  List.filled_by(row.size, column => {
+    is_struck = @moves.any(move => move.column == column)
+    if is_struck { 0.0 } else { math.dot(@axis(column).whitened, whitened) }
+  })
 }
 
 fn Struck.square_within(self, filled: Filled) -> F64 {
