@@ -3,6 +3,8 @@
 //     report = outliers.find(rows, 0.2)  // Up to a fifth of the rows may be bad.
 //     for outlier in report.outliers { Console.print("row {outlier.row}: {outlier.distance}") }
 //
+// If some values are missing, call `find_with_gaps` instead.
+//
 // Rows and columns are counted from 0.
 
 pub module
@@ -12,6 +14,7 @@ import parallel
 import ./src/calibration { Calibration }
 import ./src/contributions
 import ./src/core
+import ./src/gaps { Fit }
 import ./src/marginals { Marginals }
 import ./src/matrix { Matrix }
 import ./src/plane
@@ -20,6 +23,7 @@ import ./src/shape { Shape }
 import ./src/suspects
 
 pub type Contribution = contributions.Contribution
+pub type Estimate = gaps.Estimate
 pub type Plane = plane.Plane
 pub type Suspect = suspects.Suspect
 
@@ -30,7 +34,7 @@ pub type Cutoff =
   | distance(F64)
 
 pub data Report {
-  // The tightest majority of the rows that was found, in row order.
+  // The tightest majority of the complete rows that was found, in row order.
   core: List<Int>,
   // The core's mean.
   center: List<F64>,
@@ -39,11 +43,18 @@ pub data Report {
   // The planes that the core lies in. There are none unless it's flat.
   planes: List<Plane>,
   // Each row's Mahalanobis distance by that center and covariance. It's infinite for a row that's
-  // off a plane, or so far out that its square overflows.
+  // off a plane, or so far out that its square overflows. A row with gaps is measured by the
+  // columns that it has.
   distances: List<F64>,
+  // The cutoff for a complete row.
   cutoff: F64,
-  // The rows whose distance is greater than the cutoff, in row order.
+  // Each row's own cutoff. It differs from that only for a row with gaps, and if a rate was given.
+  cutoffs: List<F64>,
+  // The rows whose distance is greater than their own cutoff, in row order.
   outliers: List<Outlier>,
+  // A value for each gap, by row and then by column. Together, a row's estimates bring it nearest
+  // to the center while keeping it on the planes. A row that's infinitely far has none.
+  estimates: List<Estimate>,
   // The log of the determinant of the core's sample covariance, at its start and after each step of
   // refinement. It's minus infinity once the core is flat.
   log_determinants: List<F64>,
@@ -54,12 +65,15 @@ pub data Outlier {
   distance: F64,
   // The columns that contribute to the distance, largest share first. The shares add up to 1.
   contributions: List<Contribution>,
-  // The columns whose value alone could be the mistake, since the row is within the cutoff without
+  // The columns whose value alone could be the mistake, since the row is within its cutoff without
   // it. The least distance is first, and at a tie the earlier column. There may be none.
   suspects: List<Suspect>,
 }
 
 pub data Cell { row: Int, column: Int }
+
+// `column` has the most gaps, and is the earlier at a tie.
+pub data Shortage { complete_rows: Int, column: Int }
 
 pub type Problem =
   | invalid_bad_share
@@ -71,6 +85,8 @@ pub type Problem =
   | not_finite(Cell)
   // A core needs more rows than columns, since fewer lie in a plane whatever their values.
   | too_few_rows
+  // The same, in a table with gaps, whose core comes from its complete rows alone.
+  | too_few_complete_rows(Shortage)
   // Some core rows are so large that the others are lost in their rounding, and the core only looks
   // flat. That happens when fill values such as 1e37 outnumber the bad share.
   | swamped
@@ -87,6 +103,9 @@ Problem is Shown {
       :uneven_row(row) => "row {row} has a different number of values from row 0"
       :not_finite(cell) => "the value in row {cell.row}, column {cell.column} isn't finite"
       :too_few_rows => "the core needs more rows than there are columns"
+      :too_few_complete_rows(shortage) =>
+        "the core needs more rows than there are columns, but only {shortage.complete_rows} are "
+          + "complete, and column {shortage.column} has the most gaps"
       :swamped => "some core rows are so large that they swamp the rest, so raise the bad share"
       :out_of_range => "the core's spread is too large or small for an F64, so rescale the columns"
     }
@@ -110,8 +129,14 @@ pub fn find(rows: [List<F64>], bad_share: F64, cutoff: Cutoff = :false_alarm_rat
 
   claim if succeeds { result.distances.size == rows.size }
   claim if succeeds {
-    are_flagged_exactly(result.outliers, result.distances, result.cutoff)
+    identical(result.cutoffs, List.filled(rows.size, result.cutoff))
   }
+
+  claim if succeeds {
+    are_flagged_exactly(result.outliers, result.distances, result.cutoffs)
+  }
+
+  claim if succeeds { result.estimates.is_empty() }
 
   claim if succeeds { result.names_its_suspects(Matrix.of_rows(rows)) }
   claim if succeeds and cutoff is :distance(given) { result.cutoff == given }
@@ -137,8 +162,7 @@ pub fn find(rows: [List<F64>], bad_share: F64, cutoff: Cutoff = :false_alarm_rat
       or (cutoff is :false_alarm_rate(_) and fails :invalid_cutoff)
   }
 
-  if not (0.0 <= bad_share < 0.5) { fail :invalid_bad_share }
-  if not cutoff.is_valid() { fail :invalid_cutoff }
+  check_settings(bad_share, cutoff)
   table = checked_table(rows)
   core_size = core.size(rows.size, bad_share)
   if core_size <= table.columns.size { fail :too_few_rows }
@@ -162,6 +186,8 @@ pub fn find(rows: [List<F64>], bad_share: F64, cutoff: Cutoff = :false_alarm_rat
     outliers: flag(distances, limit, table, best.shape, Marginals(best.shape, inflation)),
     distances,
     cutoff: limit,
+    cutoffs: List.filled(rows.size, limit),
+    estimates: [],
     log_determinants: best.log_determinants,
   }
 
@@ -172,6 +198,85 @@ pub fn find(rows: [List<F64>], bad_share: F64, cutoff: Cutoff = :false_alarm_rat
   if not report.is_core_on_planes(rows) { fail :out_of_range }
   report
 }
+
+// The same as `find`, for a table in which any value may be missing. The fit is `find`'s for the
+// complete rows alone, and each other row is measured by the columns that it has.
+pub fn find_with_gaps(
+  rows: [List<F64?>],
+  bad_share: F64,
+  cutoff: Cutoff = :false_alarm_rate(0.025),
+) -> Report fails Problem {
+  check_settings(bad_share, cutoff)
+  check_given_values(rows)
+  complete = complete_rows(rows)
+  if complete.size < rows.size and core.size(complete.size, bad_share) <= rows[0].size {
+    fail :too_few_complete_rows(Shortage { complete_rows: complete.size, column: most_gaps(rows) })
+  }
+
+  values = values_of(rows, complete)
+  report = find(values, bad_share, cutoff)
+  if complete.size == rows.size { return report }
+
+  shape = Shape(Matrix.of_rows(values), report.core)
+  calibration = Calibration {
+    row_count: complete.size,
+    core_size: report.core.size,
+    dimensions: shape.free_columns.size,
+  }
+
+  fit = Fit { shape, inflation: calibration.inflation() }
+  report.widened(rows, complete, fit, cutoff.by_dimensions(calibration))
+}
+
+// Turns the report on the complete rows into one on the whole table. `limits` has the cutoff of a
+// row with gaps for each number of dimensions.
+fn Report.widened(self, rows: [List<F64?>], complete: [Int], fit: Fit, limits: [F64]) -> Report {
+  var distances = List.filled(rows.size, 0.0), cutoffs = List.filled(rows.size, @cutoff)
+  for at, row in complete { distances[row] = @distances[at] }
+
+  incomplete = numbers_below(rows.size).filter(row => has_gaps(rows[row]))
+  measured = parallel.map(incomplete, row => fit.measure(row, rows[row]))
+  for at, row in incomplete {
+    distances[row] = measured[at].distance
+    cutoffs[row] = limits[measured[at].dimensions]
+  }
+
+  far_rows = incomplete.filter(row => distances[row] > cutoffs[row])
+  flagged = @outliers.map(each => Outlier { ..each, row: complete[each.row] })
+    + parallel.map(far_rows, row => Outlier {
+      row,
+      distance: distances[row],
+      contributions: fit.contributions(rows[row]),
+      suspects: suspects.among(fit.candidates(rows[row]), cutoffs[row]),
+    })
+
+  Report {
+    ..self,
+    core: @core.map(at => complete[at]),
+    distances,
+    cutoffs,
+    outliers: flagged.sorted_by(each => each.row),
+    estimates: measured.flat_map(each => each.estimates),
+  }
+}
+
+fn has_gaps(values: [F64?]) -> Bool { values.any(value => value is none) }
+
+fn complete_rows(rows: [List<F64?>]) -> List<Int> {
+  numbers_below(rows.size).filter(row => not has_gaps(rows[row]))
+}
+
+fn values_of(rows: [List<F64?>], complete: [Int]) -> List<List<F64>> {
+  complete.map(row => rows[row].map(value => value else panic("the row is complete")))
+}
+
+// Returns the column with the most gaps, and at a tie the earlier.
+fn most_gaps(rows: [List<F64?>]) -> Int {
+  counts = List.filled_by(rows[0].size, column => rows.count(values => values[column] is none))
+  counts.find_min_by(count => -count) else panic("a table has a column")
+}
+
+fn numbers_below(count: Size) -> List<Int> { List.filled_by(count, number => Int(number)) }
 
 // A tolerance that's carried from another plane is judged there, beside the terms that it comes
 // from.
@@ -191,6 +296,11 @@ fn Report.is_in_range(self, free_columns: [Int]) -> Bool {
     and @planes.all(each => plane.is_finite(each))
 }
 
+fn check_settings(bad_share: F64, cutoff: Cutoff) fails Problem {
+  if not (0.0 <= bad_share < 0.5) { fail :invalid_bad_share }
+  if not cutoff.is_valid() { fail :invalid_cutoff }
+}
+
 fn checked_table(rows: [List<F64>]) -> Matrix fails Problem {
   claim succeeds == is_table(rows)
   claim if succeeds {
@@ -206,6 +316,16 @@ fn checked_table(rows: [List<F64>]) -> Matrix fails Problem {
   }
 
   Matrix.of_rows(rows)
+}
+
+fn check_given_values(rows: [List<F64?>]) fails Problem {
+  if rows.all(values => values.is_empty()) { fail :empty }
+  for row, values in rows {
+    if values.size != rows[0].size { fail :uneven_row(row) }
+    if values.find_where(each => each is some(value) and not value.is_finite()) is some(column) {
+      fail :not_finite(Cell { row, column })
+    }
+  }
 }
 
 fn Cutoff.is_valid(self) -> Bool {
@@ -228,6 +348,14 @@ fn Cutoff.as_distance(self, calibration: Calibration) -> F64 fails Problem {
   distance
 }
 
+// Returns the cutoff of a row with gaps, for each number of dimensions that it could have.
+fn Cutoff.by_dimensions(self, calibration: Calibration) -> List<F64> {
+  parallel.map(numbers_below(calibration.dimensions + 1), kept => match self {
+    :false_alarm_rate(rate) => calibration.cutoff_with_gaps(rate, kept)
+    :distance(given) => given
+  })
+}
+
 fn flag(
   distances: [F64],
   cutoff: F64,
@@ -235,12 +363,12 @@ fn flag(
   shape: Shape,
   struck: Marginals,
 ) -> List<Outlier> {
-  claim are_flagged_exactly(result, distances, cutoff)
+  claim are_flagged_exactly(result, distances, List.filled(distances.size, cutoff))
   claim every each in result {
     suspects.are_named_exactly(each.suspects, struck.candidates(table, each.row), cutoff)
   }
 
-  far_rows = List.filled_by(distances.size, row => Int(row)).filter(row => distances[row] > cutoff)
+  far_rows = numbers_below(distances.size).filter(row => distances[row] > cutoff)
   parallel.map(far_rows, row => Outlier {
     row,
     distance: distances[row],
@@ -298,9 +426,13 @@ spec fn calibration_of(table: Matrix, kept: [Int]) -> Calibration {
   }
 }
 
-// Whether the rows past the cutoff are each listed once, with their distances, and no others are.
-spec fn are_flagged_exactly(flagged: [Outlier], distances: [F64], cutoff: F64) -> Bool {
-  (every row, distance in distances { (distance > cutoff) == flagged.any(each => each.row == row) })
+// Whether the rows past their cutoffs are each listed once, with their distances, and no others
+// are.
+spec fn are_flagged_exactly(flagged: [Outlier], distances: [F64], cutoffs: [F64]) -> Bool {
+  cutoffs.size == distances.size
+    and (every row, distance in distances {
+      (distance > cutoffs[row]) == flagged.any(each => each.row == row)
+    })
     and (every each in flagged {
       0 <= each.row < distances.size and each.distance == distances[each.row]
     })

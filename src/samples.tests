@@ -81,3 +81,35 @@ fn flattened(take rows: List<List<F64>>, column: Int) -> List<List<F64>> {
   for edit row in rows[rows.size / 10..] { row[column] = plain.total(row[..column]) }
   rows
 }
+
+pub const scores: List<List<Int>> = [
+  [10, 11, 10],
+  [12, 12, 13],
+  [14, 13, 14],
+  [16, 17, 17],
+  [18, 18, 17],
+  [20, 19, 20],
+  [22, 23, 22],
+  [24, 24, 25],
+  [26, 25, 24],
+]
+
+// Goods, shipping, their total, and weight.
+pub const orders: List<List<Int>> = [
+  [50, 8, 58, 3],
+  [60, 11, 71, 5],
+  [65, 7, 72, 4],
+  [70, 10, 80, 2],
+  [80, 9, 89, 6],
+  [85, 12, 97, 3],
+  [95, 8, 103, 5],
+  [100, 10, 110, 4],
+  [115, 6, 121, 4],
+]
+
+// Stands for a gap in `with_gaps`.
+pub const gap = -999.0
+
+pub fn with_gaps(rows: [List<F64>]) -> List<List<F64?>> {
+  rows.map(row => row.map(value => if value == gap { none } else { some(value) }))
+}

@@ -2,7 +2,7 @@
 import outliers { Outlier, find }
 import random
 import ../src/plain
-import ../src/samples { Kind }
+import ../src/samples { Kind, orders, scores }
 
 fn Outlier.rounded_suspects(self) -> List<(Int, F64)> {
   @suspects.map(each => (each.column, each.distance.round_to(4)))
@@ -21,18 +21,6 @@ fn outlier_among(good: [List<Int>], last: [F64]) -> Outlier {
   report.outliers[0]
 }
 
-const scores: List<List<Int>> = [
-  [10, 11, 10],
-  [12, 12, 13],
-  [14, 13, 14],
-  [16, 17, 17],
-  [18, 18, 17],
-  [20, 19, 20],
-  [22, 23, 22],
-  [24, 24, 25],
-  [26, 25, 24],
-]
-
 // Height and span.
 const people: List<List<Int>> = [
   [158, 157],
@@ -44,19 +32,6 @@ const people: List<List<Int>> = [
   [178, 177],
   [182, 183],
   [186, 185],
-]
-
-// Goods, shipping, their total, and weight.
-const orders: List<List<Int>> = [
-  [50, 8, 58, 3],
-  [60, 11, 71, 5],
-  [65, 7, 72, 4],
-  [70, 10, 80, 2],
-  [80, 9, 89, 6],
-  [85, 12, 97, 3],
-  [95, 8, 103, 5],
-  [100, 10, 110, 4],
-  [115, 6, 121, 4],
 ]
 
 test "an ordinary but wrong value is the suspect, though it has no share" {
