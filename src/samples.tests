@@ -113,3 +113,8 @@ pub const gap = -999.0
 pub fn with_gaps(rows: [List<F64>]) -> List<List<F64?>> {
   rows.map(row => row.map(value => if value == gap { none } else { some(value) }))
 }
+
+// Leaves out each value with the given chance.
+pub fn punched(values: [F64], chance: F64, edit rng: random.Rng) -> List<F64?> {
+  values.map(value => if rng.chance(chance) { none } else { some(value) })
+}

@@ -1,5 +1,5 @@
 // The cutoff that a rate of false alarms gives.
-import outliers { find }
+import outliers { Report, find, find_with_gaps }
 import ../src/samples
 
 test "the rate is 2.5% unless another is given" {
@@ -39,4 +39,42 @@ test "a very short clean table raises them at 0.7 to 3 percent, when 2.5 is aske
   }
 
   expect 84 <= alarms <= 360
+}
+
+// Returns clean rows. After the complete ones, they have only their first `kept` columns.
+fn cut_short(seed: Int, complete: Size, others: Size, width: Size, kept: Size) -> List<List<F64?>> {
+  var rows = samples.with_gaps(samples.correlated(seed, complete + others, width, 0.5))
+  for edit row in rows[complete..] {
+    for edit value in row[kept..] { value = none }
+  }
+
+  rows
+}
+
+fn Report.alarms_from(self, first: Int) -> Int { @outliers.count(each => each.row >= first) }
+
+test "rows with two columns of ten have a lower cutoff, and the same rate of false alarms" {
+  report = find_with_gaps(cut_short(1, 5000, 20_000, 10, 2), 0.25)
+  expect report.cutoff.round_to(3) == 4.541
+  expect report.cutoffs[..5000].all(cutoff => cutoff == report.cutoff)
+  expect report.cutoffs[5000..].all(cutoff => 2.68 <= cutoff <= 2.76)
+  expect 360 <= report.alarms_from(5000) <= 640
+}
+
+test "in short tables, rows with gaps raise them at 1.5 to 3.5 percent" {
+  (width, kept, bad_share) = each((3, 2, 0.25), (3, 2, 0.0), (6, 1, 0.25), (6, 5, 0.1))
+  var alarms = 0
+  for seed in 0..400 {
+    alarms += find_with_gaps(cut_short(seed, 30, 50, width, kept), bad_share).alarms_from(30)
+  }
+
+  expect 300 <= alarms <= 700
+}
+
+test "a row's cutoff goes by its rate, and by how many of its values the planes leave free" {
+  complete = samples.with_gaps(samples.on_a_plane(1, 5000))
+  rows = complete + [[0.0, none, 0.0, 5.0], [0.0, 0.0, none, none], [0.0, 0.0, none, 5.0]]
+  (rate, two, three) = each((0.025, 7.378, 9.348), (0.5, 1.386, 2.366))
+  cutoffs = find_with_gaps(rows, 0.1, :false_alarm_rate(rate)).cutoffs[5000..]
+  for at, square in [two, two, three] { expect cutoffs[at].powi(2).is_near(square, 0.01 * square) }
 }

@@ -1,5 +1,5 @@
 // Values at the ends of what an F64 can hold.
-import outliers { find }
+import outliers { find, find_with_gaps }
 import random
 import ../src/plain
 import ../src/samples
@@ -120,6 +120,27 @@ test "any mix of awkward values gets a sound report or a refusal" (seed: u32) {
   for outlier in report.outliers {
     expect plain.total(outlier.contributions.map(each => each.share)).is_near(1.0, 1e-12)
     expect outlier.suspects.all(each => 0.0 <= each.distance <= report.cutoff)
+  }
+}
+
+test "rows with gaps get a sound report, whatever awkward values they have" (seed: u32) {
+  var rng = random.new(seed)
+  unit = F64(10).powi(rng.below(21) - 10)
+  complete = samples.with_planes(edit rng).map(row => row.map(value => value * unit))
+  rows = samples.with_gaps(complete) + complete.map(row => {
+    values =
+      row.map(value => if rng.chance(0.2) { awkward[rng.below(awkward.size)] } else { value })
+    var given = samples.punched(values, 0.2, edit rng)
+    given[rng.below(row.size)] = none
+    given
+  })
+
+  report = find_with_gaps(rows, 0.1)
+  expect report.distances.all(distance => distance >= 0.0)
+  expect report.estimates.all(each => each.value.is_finite())
+  for outlier in report.outliers {
+    expect plain.total(outlier.contributions.map(each => each.share)).is_near(1.0, 1e-12)
+    expect outlier.suspects.all(each => each.distance >= 0.0 and each.expected.is_finite())
   }
 }
 

@@ -1,8 +1,10 @@
 // Logs whose small columns are tied to large times, and so carry those times' rounding.
-import outliers { Report, find }
+import outliers { Report, find, find_with_gaps }
 import random
+import ../src/matrix { Matrix }
 import ../src/plain
 import ../src/samples
+import ../src/shape { Shape }
 
 const names = ["start", "wait", "end", "elapsed"]
 
@@ -154,4 +156,65 @@ test "the two planes together name the one wrong value, whatever its size" {
 
   // Only a wrong start and a wrong end look alike.
   expect outlier.suspects.all(each => each.column == column or each.column + column == 2)
+}
+
+// Leaves out the columns whose bits are set.
+fn lacking(row: [F64], bits: Int) -> List<F64?> {
+  List.filled_by(row.size, j => if ((bits >> j) & 1) == 1 { none } else { some(row[j]) })
+}
+
+// Adds a copy of each row for each way of leaving out one or more columns.
+fn with_every_gap(rows: [List<F64>]) -> List<List<F64?>> {
+  List.filled_by(1 << rows[0].size, bits => rows.map(row => lacking(row, bits))).flatten()
+}
+
+test "no gap puts a log's row off its planes, and a lone gap gets its value back" {
+  log = steady_log()
+  report = find_with_gaps(with_every_gap(log), 0.1, :distance(3.0))
+  expect report.distances.size == 640 and report.outliers.is_empty()
+  lone = report.estimates.filter(each => each.row / 40 == 1 << each.column)
+  expect lone.size == 160
+  expect lone.all(each => each.value.is_near(log[each.row % 40][each.column], 0.001))
+}
+
+test "a wrong elapsed time shows in any row that has enough to check it by" {
+  var wrong = copy steady_log()[7]
+  wrong[3] += 1.0
+  bits = each(1..16)
+  rows = with_every_gap(steady_log()) + [lacking(wrong, bits)]
+  report = find_with_gaps(rows, 0.1, :distance(3.0))
+  expect (report.distances[640] == F64.infinity()) == (bits is 0b0001 | 0b0010 | 0b0100 | 0b0101)
+}
+
+test "in any log, gaps put no row off the planes or farther out" (recipe: Recipe, seed: u32) {
+  var rng = random.new(seed)
+  log = drawn_log(recipe, edit rng)
+  rows = samples.with_gaps(log) + log.map(row => samples.punched(row, 0.4, edit rng))
+  report = find_with_gaps(rows, 0.2)
+  for row in 0..log.size {
+    expect report.distances[log.size + row] <= 1.05 * report.distances[row] + 0.05
+  }
+}
+
+test "and with its estimates, a log's row is on them and at its distance" (
+  recipe: Recipe,
+  seed: u32,
+) {
+  var rng = random.new(seed)
+  log = drawn_log(recipe, edit rng)
+  rows = samples.with_gaps(log) + log.map(row => samples.punched(row, 0.4, edit rng))
+  report = find_with_gaps(rows, 0.2)
+  var filled = rows.map(row => row.map(value => value else 0.0))
+  for each in report.estimates { filled[each.row][each.column] = each.value }
+
+  complete = rows
+    .filter(row => row.all(value => value is not none))
+    .map(row => row.filter_map(value => value))
+  core = report.core.map(row => complete.find(filled[row]) else panic("a core row is complete"))
+  shape = Shape(Matrix.of_rows(complete), core)
+  inflation =
+    1.0 / plain.inner_variance(F64(core.size) / F64(complete.size), shape.free_columns.size)
+  distances =
+    shape.squared_distances(Matrix.of_rows(filled)).map(square => (square / inflation).sqrt())
+  expect plain.are_near(report.distances, distances, 0.01)
 }
