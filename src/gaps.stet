@@ -65,7 +65,7 @@ pub fn Fit.candidates(self, values: [F64?]) -> List<Suspect> {
   deviations = @deviations(values)
   given = List.filled_by(values.size, j => Int(j)).filter(j => values[j] is not none)
   suspects.with_exact_ties(
-    given.map(column => @candidate(rest.without(column), deviations, column))
+    given.map(column => @candidate((copy rest).without(column), copy deviations, column))
   )
 }
 
