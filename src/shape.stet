@@ -39,6 +39,8 @@ pub type Constraint {
   // in doubt.
   noise: F64,
   doubt: F64,
+  // The total spread of the terms that were left out for being under the rounding.
+  left_out: F64,
   // Whether the rounding comes from larger columns that aren't in the equation.
   is_carried: Bool = false,
   widest_gap: F64 = 0.0,
@@ -216,7 +218,15 @@ pub fn Shape.whitened(self, deviations: [F64]) -> List<F64> {
 // Adds a multiple of one plane to another. The sum has the rounding of all of its parts, and no
 // term that's under that.
 pub fn Shape.combine(self, plane: Constraint, factor: F64, other: Constraint) -> Constraint {
-  var sum = Constraint { ..plane, rounding: 0.0, noise: 0.0, doubt: 0.0, is_carried: false }
+  var sum = Constraint {
+    ..plane,
+    rounding: 0.0,
+    noise: 0.0,
+    doubt: 0.0,
+    left_out: 0.0,
+    is_carried: false,
+  }
+
   add_scaled(edit sum.normal, factor, other.normal)
   var tolerance = 0.0
   for part in @constraints {
@@ -226,13 +236,18 @@ pub fn Shape.combine(self, plane: Constraint, factor: F64, other: Constraint) ->
     sum.rounding += times * part.rounding
     sum.noise += times * part.noise
     sum.doubt += part.doubt
+    sum.left_out += times * part.left_out
     sum.is_carried = sum.is_carried or part.is_carried
   }
 
   sum.widest_gap = tolerance - 2.0 * sum.rounding
   for j in 0..sum.normal.size {
     if j == sum.column or sum.normal[j] == 0.0 { continue }
-    if sum.normal[j].abs() * @moments.spread(j) <= sum.rounding { sum.normal[j] = 0.0 }
+    spread = sum.normal[j].abs() * @moments.spread(j)
+    if spread <= sum.rounding {
+      sum.normal[j] = 0.0
+      sum.left_out += spread
+    }
   }
 
   sum
@@ -250,6 +265,12 @@ pub fn Shape.size_in_parts(self, plane: Constraint, deviations: [F64]) -> F64 {
 
 // Returns how much of one of the core's planes is in this one. No other has that plane's column.
 fn Constraint.multiple_of(self, part: Constraint) -> F64 { @normal[part.column].abs() }
+
+// Whether the plane says how far to go in a direction. A term that was left out may have canceled
+// one that was kept, which would then pass for a real one.
+pub fn Constraint.fixes(self, weight: F64, inverse_variance: F64) -> Bool {
+  noise.is_needed(weight, inverse_variance, @rounding + @left_out)
+}
 
 // Returns how far one row is from the plane.
 pub fn Constraint.gap(self, deviations: [F64]) -> F64 {
@@ -328,16 +349,18 @@ fn Shape.constraint_for(
   rounding: F64,
   error: F64,
 ) -> Constraint {
-  var doubt = 0.0
+  var doubt = 0.0, left_out = 0.0
   for other, edit weight in normal[..column] {
-    if weight.abs() * @moments.spread(other) <= rounding {
+    spread = weight.abs() * @moments.spread(other)
+    if spread <= rounding {
       weight = 0.0
+      left_out += spread
     } else {
       doubt = max(doubt, error * @inverse_variances[other].sqrt() / weight.abs())
     }
   }
 
-  Constraint { column, normal, rounding, noise: error, doubt }
+  Constraint { column, normal, rounding, noise: error, doubt, left_out }
 }
 
 fn Shape.measure_gaps(edit self, table: Matrix, core: [Int]) {

@@ -4,7 +4,6 @@
 // that bring it nearest. So the one fit serves for any gaps, and for a flat core too.
 import math
 import ./matrix { add_scaled, add_scaled_sparse }
-import ./noise
 import ./shape { Constraint, Shape }
 
 // A shape with some columns struck out. Everything here is in the units of its moments, and a row
@@ -65,7 +64,7 @@ fn Struck.strike(edit self, column: Int, rank: fn(Constraint, F64) -> F64) {
   inverse_variance = math.dot(axis.whitened, axis.whitened)
   best = List
     .filled_by(weights.size, k => Int(k))
-    .filter(k => noise.is_needed(weights[k], inverse_variance, @planes[k].rounding))
+    .filter(k => @planes[k].fixes(weights[k], inverse_variance))
     .min_by(k => rank(@planes[k], weights[k]))
 
   some(at) = best else {

@@ -93,3 +93,24 @@ test "a wild value in another column neither excuses a miss nor makes one" {
   rows[29][4] += 0.001
   expect measure_last(rows, [0, 1]).square == F64.infinity()
 }
+
+// The times get a pair of tiny terms in `elapsed = wait`, which cancel. If the plane keeps just one
+// of them, it can look as if the rounding of the elapsed time gave the times away.
+fn times_are_left_free(seed: Int) -> Bool {
+  var rng = random.new(seed)
+  var rows = List.filled_by(25, _ => {
+    (start, wait) =
+      ((1.2e9 + 1e3 * rng.float()).round_to(1), (5.0 + 10.0 * rng.float()).round_to(1))
+    work = (40.0 * rng.float()).round_to(1)
+    end = start + wait + work
+    copy [end - start - wait, end, start, work, wait][..]
+  })
+
+  rows[24][3] += 1.0
+  found = measure_last(rows, [1, 2, 4])
+  found.dimensions == 1 and found.square == F64.infinity()
+}
+
+test "a plane doesn't fix a column by a term that it only has by rounding" {
+  expect samples.first_rows(3000).filter(seed => not times_are_left_free(seed)) == []
+}
