@@ -150,8 +150,11 @@ fn Struck.square_within(self, filled: Filled) -> F64 {
   if square.is_nan() { F64.infinity() } else { square }
 }
 
-// The size of the terms leaves out the estimates. A wild value in another column makes those wild
-// too, and that would excuse any miss.
+// A struck column's term is too slight to have fixed it, and may be all rounding, so the row can
+// meet the plane with or without those. The size of the terms leaves them out too, since a wild
+// value in another column makes the estimates wild, and that would excuse any miss.
 fn Struck.is_on(self, plane: Constraint, row: [F64], filled: Filled, square: F64) -> Bool {
-  plane.holds(plane.gap(filled.deviations).abs(), @shape.size_in_parts(plane, row), square)
+  size = @shape.size_in_parts(plane, row)
+  plane.holds(plane.gap(row).abs(), size, square)
+    or plane.holds(plane.gap(filled.deviations).abs(), size, square)
 }

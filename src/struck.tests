@@ -114,3 +114,18 @@ fn times_are_left_free(seed: Int) -> Bool {
 test "a plane doesn't fix a column by a term that it only has by rounding" {
   expect samples.first_rows(3000).filter(seed => not times_are_left_free(seed)) == []
 }
+
+test "nor does such a term put a far row off the plane, by way of its estimates" {
+  for seed in 0..3000 {
+    var rng = random.new(seed)
+    var rows = List.filled_by(21, _ => {
+      (start, wait) = (1e3 * rng.float(), (5.0 + 10.0 * rng.float()).round_to(1))
+      work = (40.0 * rng.float()).round_to(1)
+      end = start + wait + work
+      copy [start, end, end - start - wait, wait, work][..]
+    })
+
+    rows[20][3] += 5000.0
+    expect (seed, measure_last(rows, [0, 1]).square.is_finite()) == (seed, true)
+  }
+}
