@@ -20,6 +20,10 @@ pub data Measured {
 
 // `row` is the row's number in its table.
 pub fn Fit.measure(self, row: Int, values: [F64?]) -> Measured {
+  claim every each in result.estimates { each.row == row }
+  claim result.estimates.map(each => each.column)
+    == if result.distance.is_finite() { missing_columns(values) } else { [] }
+
   (missing, deviations) = (missing_columns(values), @deviations(values))
   rest = Struck(@shape, missing, deviations)
   filled = rest.fill(deviations)
@@ -59,6 +63,8 @@ fn shares(rest: Struck, deviations: [F64], is_off: Bool) -> List<Contribution> {
 // there.
 pub fn Fit.candidates(self, values: [F64?]) -> List<Suspect> {
   claim suspects.are_in_column_order(result)
+  claim every each in result { values.get(each.column) is some(some(_)) }
+  claim every column, value in values { value is none or result.any(each => each.column == column) }
 
   // The planes are chosen as for a row at the center, so that a struck value makes no difference.
   rest = Struck(@shape, missing_columns(values), List.filled(values.size, 0.0))
