@@ -38,6 +38,38 @@ fn is_right(row_count: Size, width: Size) -> Bool {
     and plane.tolerance < 1e-11
 }
 
+// Every fifth row lacks up to `gap_count` values.
+fn is_right_with_gaps(row_count: Size, width: Size, gap_count: Size) -> Bool {
+  var rng = random.new(2)
+  full = make_rows(row_count, width)
+  var rows = full.map(values => values.map(value => some(value)))
+  for row in 0..row_count by 5 {
+    for _ in 0..gap_count { rows[row][rng.below(width)] = none }
+  }
+
+  started = Clock.monotonic()
+  report = outliers.find_with_gaps(rows, 0.25)
+  elapsed = Clock.monotonic() - started
+
+  caught = report.outliers.count(outlier => outlier.row < row_count / 10)
+  false_alarms = report.outliers.count(each => each.row >= row_count / 10 and each.row % 5 == 0)
+  Console.print(
+    "{row_count} by {width} with gaps in {elapsed}: {caught} caught, {false_alarms} false alarms"
+  )
+
+  // A clean value is about 0.2 from what the rest of its row suggests.
+  caught == row_count / 10
+    and false_alarms <= row_count / 5 / 40
+    and report.estimates.size == rows.sum(values => values.count(value => value is none))
+    and report.estimates.all(
+      each => each.row < row_count / 10 or each.value.is_near(full[each.row][each.column], 2.0)
+    )
+}
+
 fn main() -> u8 {
-  if is_right(100_000, 6) and is_right(2000, 60) { 0 } else { 1 }
+  is_all_right = is_right(100_000, 6)
+    and is_right(2000, 60)
+    and is_right_with_gaps(1_000_000, 10, 2)
+    and is_right_with_gaps(5000, 300, 3)
+  if is_all_right { 0 } else { 1 }
 }
