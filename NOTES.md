@@ -1,7 +1,7 @@
 # Notes
 
 ## Open questions
-None.
+- Should a column that's nearly always 0 count toward how far a core has to reach? Its scale is its least other value, so good rows with 412 and -147,214 there put the reach at 357. In one drawn table of 40 rows, -1e6 in a column of 4s was then not wild, and three such rows got into a flat core and moved the center. That meets rule 6 only by the letter of "wild" below. Changing it would change the fit of existing tables, so it stands for now. It's the test "nor when the wild values are in a column of one value" with kind `flat` and seed 102701963.
 
 ## Rules that must always hold
 1. The core holds exactly the stated number of my rows, and none of them twice.
@@ -40,9 +40,9 @@ None.
 - A row's distance without a column is by the reported center and covariance with that column struck out. Nothing is refitted or rescaled, and the struck value's size makes no difference. In a table of one column, it's 0.
 - With a flat core, that distance is infinite if the other values still break an equation among the other columns, and is otherwise measured within the planes. An equation that comes from combining two planes has both of their tolerances.
 - Suspects come with the least distance first, and at a tie the earlier column. Distances that agree to 13 digits are a tie, and are given as the same number.
-- A suspect's `expected` value is the estimate that its column would get if it were missing as well.
-- In a table with gaps, the core comes from the complete rows, and the bad share is a share of those. If that core would have no more rows than columns, the refusal gives the number of complete rows and the column with the most gaps, the earlier at a tie. Any other fault in the input is reported first.
-- A row with gaps is measured by the reported center and covariance with its missing columns struck out, and a row with no values is at 0. With a flat core, it's infinitely far if it breaks an equation among the columns that it has, even one that comes from combining planes.
-- A cutoff that's given as a distance is every row's. For a rate, a row with gaps has its own, which flags about that share of clean rows. It's 0 if the row has no values, or the planes fix them all.
-- The contributions and suspects of a row with gaps are as if its columns were the only ones, and go by its own cutoff.
-- A row's estimates are the values that together bring it nearest to the center, while keeping it on the planes. A row that's infinitely far gets none.
+- A table with gaps is refused for too few complete rows only if nothing else is wrong with the input. At a tie for the most gaps, the earlier column is named.
+- For a rate, the cutoff of a row with gaps goes by how many of its values the planes leave free. It allows for the row's having no part in the fit, so it can be above a complete row's in a short table. With no free values it's 0, and the row is at 0 unless it breaks an equation.
+- At 2.5%, simulated tables of 6 to 2,000 complete rows and 1 to 50 columns had 0.7% to 4% of their clean rows with gaps flagged, and mostly 2% to 3%, if the core had at least twice as many rows as columns. With less, it was up to 15%.
+- A gap in an equation is estimated from the plane that fixes it most exactly for that row. The filled row may miss another plane by as much as both of their tolerances. A plane doesn't fix a gap by a term that could be only rounding.
+- A row may miss a combined equation by the rounding of all of its given terms in the planes that were combined, even those that cancel.
+- The shares of a row with gaps go by the planes as they'd be written for its columns alone. If those are too loose to show its miss, they go by the combined equation that does.
