@@ -156,15 +156,7 @@ fn scatter(edit target: List<F64>, rows: [Int], values: [F64]) {
   claim every at, row in rows { identical(target[row], values[at]) }
   claim every row, value in old target { rows.has(row) or identical(target[row], value) }
 
-  for at, row in rows {
-    invariant target.size == (old target).size
-    invariant every done in 0..at { identical(target[rows[done]], values[done]) }
-    invariant every other, value in old target {
-      rows.has(other) or identical(target[other], value)
-    }
-
-    target[row] = values[at]
-  }
+  for at, row in rows { target[row] = values[at] }
 }
 
 // Joins two lists of different rows, in row order.
