@@ -200,14 +200,42 @@ fn with_spoiled_constant(
   List.filled_by(rows.size, row => rows[row][..at] + added[row] + rows[row][at..])
 }
 
+// Returns 40 rows, and how many of the first have a wild value in a column of one value.
+fn spoiled_table(kind: samples.Kind, seed: u32) -> (List<List<F64>>, Int) {
+  var rng = random.new(Int(seed) + 2)
+  (width, wild_count, value) = (1 + rng.below(8), 1 + rng.below(16), F64(1 + rng.below(9)))
+  rows = with_spoiled_constant(samples.of_kind(kind, seed, 40, width), value, wild_count, edit rng)
+  (rows, wild_count)
+}
+
+// Counts the spoiled rows, and the others that aren't 0 in a column where nine rows in ten are.
+fn count_odd(rows: [List<F64>], wild_count: Int) -> Int {
+  sparse = samples.first_rows(rows[0].size)
+    .filter(column => 10 * rows.count(row => row[column] == 0.0) >= 9 * rows.size)
+  wild_count + rows[wild_count..].count(row => sparse.any(column => row[column] != 0.0))
+}
+
 test "nor when the wild values are in a column of one value, in any kind of table" (
   kind: samples.Kind,
   seed: u32,
 ) {
-  var rng = random.new(Int(seed) + 2)
-  (width, wild_count, value) = (1 + rng.below(8), 1 + rng.below(16), F64(1 + rng.below(9)))
-  rows = with_spoiled_constant(samples.of_kind(kind, seed, 40, width), value, wild_count, edit rng)
-  expect find(rows, 0.4).core[0] >= wild_count
+  (rows, wild_count) = spoiled_table(kind, seed)
+  core = find(rows, 0.4).core
+  if count_odd(rows, wild_count) <= 16 {
+    expect core[0] >= wild_count
+  } else {
+    expect plain.wild_rows(rows, 24).all(row => not core.has(row))
+  }
+}
+
+test "wild rows stay out, though a column that's nearly always 0 overfills the bad share" {
+  (rows, wild_count) = spoiled_table(:flat, 102701963)
+  expect count_odd(rows, wild_count) == 19
+
+  // Five of the spoiled rows have only -1e6, and a core has to reach too far for that to be wild.
+  wild = plain.wild_rows(rows, 24)
+  expect wild == samples.first_rows(16).filter(row => not rows[row].has(-1e6))
+  expect find(rows, 0.4).core.all(row => not wild.has(row))
 }
 
 // Under 1e15, nothing tells such a column from a yes/no one, so the good rows are all near.
