@@ -20,6 +20,7 @@ import ./src/gaps { Fit }
 import ./src/marginals { Marginals }
 import ./src/matrix { Matrix }
 import ./src/plane
+import ./src/quota
 import ./src/refine
 import ./src/shape { Shape }
 import ./src/suspects
@@ -34,6 +35,9 @@ pub type Cutoff =
   // As far as about this share of clean, normally distributed rows would be.
   | false_alarm_rate(F64)
   | distance(F64)
+  // The least distance that no more than this many complete rows pass. Those that are infinitely
+  // far use up the count, and are flagged even if they outnumber it. Rows with gaps are extra.
+  | count(Int)
 
 pub data Report {
   // The tightest majority of the complete rows that was found, in row order.
@@ -100,7 +104,8 @@ Problem is Shown {
     match self {
       :invalid_bad_share => "the bad share has to be at least 0 and less than 0.5"
       :invalid_cutoff =>
-        "the cutoff has to be a finite distance from 0 up, or a rate between 0 and 1"
+        "the cutoff has to be a finite distance from 0 up, a rate between 0 and 1, or a count "
+          + "from 0 up"
       :empty => "there are no values"
       :uneven_row(row) => "row {row} has a different number of values from row 0"
       :not_finite(cell) => "the value in row {cell.row}, column {cell.column} isn't finite"
@@ -179,7 +184,7 @@ pub fn find(rows: [List<F64>], bad_share: F64, cutoff: Cutoff = :false_alarm_rat
 
   inflation = calibration.inflation()
   distances = best.squared_distances.map(square => (square / inflation).sqrt())
-  limit = cutoff.as_distance(calibration)
+  limit = cutoff.as_distance(calibration, distances)
   report = Report {
     core: best.rows,
     center: best.shape.moments.center(),
@@ -247,15 +252,17 @@ fn Cutoff.is_valid(self) -> Bool {
   match self {
     :false_alarm_rate(rate) => 0.0 < rate < 1.0
     :distance(distance) => 0.0 <= distance < F64.infinity()
+    :count(count) => count >= 0
   }
 }
 
-fn Cutoff.as_distance(self, calibration: Calibration) -> F64 fails Problem {
+fn Cutoff.as_distance(self, calibration: Calibration, distances: [F64]) -> F64 fails Problem {
   claim if succeeds and self is :distance(given) { result == given }
 
   distance = match self {
     :false_alarm_rate(rate) => calibration.cutoff(rate)
     :distance(given) => given
+    :count(count) => quota.cutoff(distances, count)
   }
 
   // A rate can be so small that its cutoff overflows, and then no row could ever be flagged.
@@ -288,6 +295,7 @@ spec fn is_good_input(rows: [List<F64>], bad_share: F64, cutoff: Cutoff) -> Bool
   is_good_cutoff = match cutoff {
     :false_alarm_rate(rate) => 0.0 < rate < 1.0
     :distance(distance) => distance.is_finite() and distance >= 0.0
+    :count(count) => count >= 0
   }
 
   is_good_cutoff

@@ -3,7 +3,8 @@
 part of outliers
 
 // The same as `find`, for a table in which any value may be missing. The fit is `find`'s for the
-// complete rows alone, and each other row is measured by the columns that it has.
+// complete rows alone, and each other row is measured by the columns that it has. So a count's
+// cutoff comes from the complete rows, and other rows that pass it are flagged on top of the count.
 pub fn find_with_gaps(
   rows: [List<F64?>],
   bad_share: F64,
@@ -28,8 +29,7 @@ pub fn find_with_gaps(
 
   claim if succeeds {
     spec complete_values = values_of(rows, rows_where(rows, is_complete: true))
-    spec (fit, limits) =
-      refit(complete_values, find(complete_values, bad_share, cutoff).core, cutoff)
+    spec (fit, limits) = refit(complete_values, find(complete_values, bad_share, cutoff), cutoff)
     result.judges_its_gaps(rows, fit, limits)
   }
 
@@ -44,7 +44,7 @@ pub fn find_with_gaps(
   report = find(values, bad_share, cutoff)
   if complete.size == rows.size { return report }
 
-  (fit, limits) = refit(values, report.core, cutoff)
+  (fit, limits) = refit(values, report, cutoff)
   report.widened(rows, complete, fit, limits)
 }
 
@@ -58,27 +58,29 @@ fn check_given_values(rows: [List<F64?>]) fails Problem {
   }
 }
 
-// Fits a core afresh, and works out the cutoffs for rows with gaps.
-fn refit(values: [List<F64>], kept: [Int], cutoff: Cutoff) -> (Fit, List<F64>) {
+// Fits a report's core afresh, and works out the cutoffs for rows with gaps.
+fn refit(values: [List<F64>], report: Report, cutoff: Cutoff) -> (Fit, List<F64>) {
   claim if cutoff is :distance(given) {
     every each in result.1 { identical(each, given) }
   }
 
-  shape = Shape(Matrix.of_rows(values), kept)
+  shape = Shape(Matrix.of_rows(values), report.core)
   calibration = Calibration {
     row_count: values.size,
-    core_size: kept.size,
+    core_size: report.core.size,
     dimensions: shape.free_columns.size,
   }
 
-  (Fit { shape, inflation: calibration.inflation() }, cutoff.by_dimensions(calibration))
+  limits = cutoff.by_dimensions(calibration, report.cutoff)
+  (Fit { shape, inflation: calibration.inflation() }, limits)
 }
 
 // Returns the cutoff of a row with gaps, for each number of dimensions that it could have.
-fn Cutoff.by_dimensions(self, calibration: Calibration) -> List<F64> {
+fn Cutoff.by_dimensions(self, calibration: Calibration, complete_cutoff: F64) -> List<F64> {
   parallel.map(numbers_below(calibration.dimensions + 1), kept => match self {
     :false_alarm_rate(rate) => calibration.cutoff_with_gaps(rate, kept)
     :distance(given) => given
+    :count(_) => complete_cutoff
   })
 }
 

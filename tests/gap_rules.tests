@@ -18,7 +18,13 @@ fn drawn_table(kind: Kind, seed: u32) -> List<List<F64?>> {
 }
 
 fn drawn_cutoff(seed: u32) -> Cutoff {
-  [Cutoff.false_alarm_rate(0.025), :false_alarm_rate(0.5), :distance(2.0), :distance(0.0)][seed % 4]
+  match seed % 5 {
+    0 => :false_alarm_rate(0.025)
+    1 => :false_alarm_rate(0.5)
+    2 => :distance(2.0)
+    3 => :distance(0.0)
+    else => :count(seed / 5 % 12)
+  }
 }
 
 // Returns what a report would be if its table had only these rows.
