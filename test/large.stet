@@ -66,9 +66,21 @@ fn is_right_with_gaps(row_count: Size, width: Size, gap_count: Size) -> Bool {
     )
 }
 
+fn is_right_with_count(row_count: Size, width: Size, count: Size) -> Bool {
+  rows = make_rows(row_count, width)
+  started = Clock.monotonic()
+  report = outliers.find(rows, 0.25, :count(count))
+  elapsed = Clock.monotonic() - started
+
+  Console.print("{row_count} by {width} with a count in {elapsed}: {report.outliers.size} flagged")
+  report.outliers.size == count
+    and report.cutoff == report.distances.sorted_by(distance => -distance)[count]
+}
+
 fn main() -> u8 {
   is_all_right = is_right(100_000, 6)
     and is_right(2000, 60)
+    and is_right_with_count(1_000_000, 10, 20)
     and is_right_with_gaps(1_000_000, 10, 2)
     and is_right_with_gaps(5000, 300, 3)
   if is_all_right { 0 } else { 1 }
