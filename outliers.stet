@@ -151,6 +151,15 @@ pub fn find(rows: [List<F64>], bad_share: F64, cutoff: Cutoff = :false_alarm_rat
     result.cutoff == calibration_of(Matrix.of_rows(rows), result.core).cutoff(rate)
   }
 
+  claim if succeeds and cutoff is :count(count) {
+    quota.is_least_cutoff(result.cutoff, result.distances, count)
+  }
+
+  // I get no more rows to check than I asked for, unless they're all infinitely far.
+  claim if succeeds and cutoff is :count(count) {
+    result.outliers.size <= max(count, result.distances.count(each => each == F64.infinity()))
+  }
+
   claim if succeeds {
     every each in result.planes {
       every row in result.core {
@@ -258,6 +267,7 @@ fn Cutoff.is_valid(self) -> Bool {
 
 fn Cutoff.as_distance(self, calibration: Calibration, distances: [F64]) -> F64 fails Problem {
   claim if succeeds and self is :distance(given) { result == given }
+  claim if self is :count(count) { succeeds and quota.is_least_cutoff(result, distances, count) }
 
   distance = match self {
     :false_alarm_rate(rate) => calibration.cutoff(rate)
@@ -278,6 +288,7 @@ fn flag(
   struck: Marginals,
 ) -> List<Outlier> {
   claim are_flagged_exactly(result, distances, List.filled(distances.size, cutoff))
+  claim result.size == distances.count(each => each > cutoff)
   claim every each in result {
     suspects.are_named_exactly(each.suspects, struck.candidates(table, each.row), cutoff)
   }

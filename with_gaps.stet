@@ -19,6 +19,10 @@ pub fn find_with_gaps(
     every each in result.cutoffs { each == given }
   }
 
+  claim if succeeds and cutoff is :count(_) {
+    every each in result.cutoffs { identical(each, result.cutoff) }
+  }
+
   // Rows with gaps change neither the fit nor any other row's results.
   claim if succeeds {
     result.extends(
@@ -62,6 +66,10 @@ fn check_given_values(rows: [List<F64?>]) fails Problem {
 fn refit(values: [List<F64>], report: Report, cutoff: Cutoff) -> (Fit, List<F64>) {
   claim if cutoff is :distance(given) {
     every each in result.1 { identical(each, given) }
+  }
+
+  claim if cutoff is :count(_) {
+    every each in result.1 { identical(each, report.cutoff) }
   }
 
   shape = Shape(Matrix.of_rows(values), report.core)
