@@ -9,7 +9,7 @@
 
 pub module
 
-part with_gaps
+part with_gaps, count_rules
 
 import math
 import parallel

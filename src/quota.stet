@@ -51,3 +51,16 @@ proof fn lower_passes_ties(distances: [F64], lower: F64, limit: F64) {
     passing(distances, lower) >= distances.count(each => each >= limit)
   }
 }
+
+pub proof fn larger_count_lowers_cutoff(
+  distances: [F64],
+  count: Int,
+  limit: F64,
+  larger: Int,
+  larger_limit: F64,
+) {
+  require count <= larger
+  require is_least_cutoff(limit, distances, count), is_least_cutoff(larger_limit, distances, larger)
+
+  claim larger_limit <= limit
+}
