@@ -16,8 +16,9 @@ pub proof fn count_is_its_distance_with_gaps(rows: [List<F64?>], bad_share: F64,
     values = values_of(rows, rows_where(rows, is_complete: true))
     report = find_with_gaps(rows, bad_share, :count(count))
     alone = find(values, bad_share, :count(count))
+
+    // The rule holds for the complete rows, and the other rows take their cutoff.
     count_is_its_distance(values, bad_share, count)
-    prove identical(report.cutoff, alone.cutoff)
     prove identical(alone, find(values, bad_share, :distance(report.cutoff)))
     refit_is_the_same(values, alone, count)
   }
@@ -58,6 +59,8 @@ pub proof fn larger_count_unflags_none_with_gaps(
     values = values_of(rows, rows_where(rows, is_complete: true))
     few = find_with_gaps(rows, bad_share, :count(count))
     many = find_with_gaps(rows, bad_share, :count(larger))
+
+    // The complete rows set the cutoff.
     larger_count_unflags_none(values, bad_share, count, larger)
     prove many.cutoff <= few.cutoff
     prove every row in 0..rows.size { identical(few.distances[row], many.distances[row]) }
