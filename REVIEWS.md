@@ -32,3 +32,37 @@ README.md or NOTES.md names each of these gaps, but they could hurt a user.
 - **Short tables can miss a plane.** With 20 rows of 3 columns, a share of 0.1 and two slightly wrong totals, 17 of 100 tables got no plane. With a share of 0.25, 1 did.
 - **Rounding can split a tie under a count.** With the ticket's case 3 in hundredths, rows 0 and 6 are equally far, but a count of 4 flags row 6 and not row 0. In tenths, a count of 10 flags the row at the center, at 1.4e-16.
 - **Evenly spread rows are slow.** A million uniform values in one column took 46 seconds with a share of 0.49.
+
+## 2027-01-08, a second review, at a8f4699
+
+### What I tried
+I looked mostly at tables like a business's, through a caller of `find_with_gaps`.
+- 15,000 invoices, ledgers, payrolls and logs with known equations, rounded taxes, gaps, wrong values and unusual but right rows. They gave bug 2 below, and more cases of the first review's bug 2, now with a tax as the unrelated column.
+- 12,000 mixes of ratings, quantities, rates and skewed amounts, with far rows planted. They gave bug 1. Nothing panicked.
+- Rates from 0.01% to 20% with shares from 0 to 0.49, on normal tables. None flagged more than its rate, beyond chance.
+- Rows of -999 or in the wrong units, up to 40% of a table. They all stayed out of the core.
+- Times for 270 planes with gaps, rings, grids and 1,000 columns. The longest was 25 seconds.
+- README.md's three examples, from another project after `stet add`. They print what it says.
+
+### Bugs
+
+**1. The last bit of one good value lets a wild row into the core, unflagged.**
+
+The columns are goods, tax rate and weight, where the caller works out the rate as tax / goods. The rows are (83, 0.07, 3), (72, 0.07, 6), (14, 0.07, 2), (28, 0.19, 9), (57, 0.19, 7), (12, 2.28 / 12, 6), (72, 0.19, 5), (62, 0.19, 3), (34, 0.19, 6), (94, 0.19, 3), (64, 0.19, 7) and (21, 0.19, 1e9). In F64, row 5's rate is 0.18999999999999997. The bad share is 0.25, with the default cutoff.
+- **Right:** row 11 stays out of the core and is flagged, by rule 6 of NOTES.md. With exactly 0.19 in row 5, it's the only outlier, at 5.6e8, and the center's weight is 5.4.
+- **Seen:** row 11 is in the core and unflagged, at 1.96, and the center's weight is 111,111,116. Only rows 0 to 2 are flagged, for being off `rate = 0.19`.
+- It happens in long tables too. With 1,000 rows, 230 at the lower rate and 50 wild, wild rows got into the core in 20 tables of 20, and in none once the rates were rounded to two places.
+- This is close to the first review's nearly constant column, and to the open question in NOTES.md. But the ticket only excuses a column that's nearly always 0, and here rounding alone decides the answer.
+
+**2. A row that meets the reported equation exactly is called infinitely far off it, if the table has a rounded tax.**
+
+The columns are opening, amount, tax and closing, where `closing = opening + amount`, and the tax is a fifth of the amount, to the cent. The rows are (7157.98, 14.44, 2.89, 7172.42), (3350.82, 19.02, 3.8, 3369.84), (6197.54, 12.45, 2.49, 6209.99), (1092.65, 11.85, 2.37, 1104.5), (3005.54, 14.09, 2.82, 3019.63), (4703.51, 16.7, 3.34, 4720.21), (6179.5, 16.36, 3.27, 6195.86) and (5000, 100, 20, 5100). The bad share is 0.15.
+- **Right:** row 7 is at 41.43, by rule 4. The report's one plane is `closing = opening + amount`, which that row misses by exactly 0. It does get 41.43 if the tax is the last column.
+- **Seen:** it's infinitely far, with closing and opening to blame, as if the account didn't add up. So it's flagged even with a distance of 1,000 or a count of 0. With the former it has three suspects, each expected to have the value that it already has. An added row (5000, 100, none, 5100) is infinitely far too, and gets no estimate.
+- It's common. Beside 30 rows with amounts from 2 to 20, a right row with an amount of 1,000 was infinitely far in 710 tables of 1,000. Beside 500 rows, one of 10,000 was in 225 of 300. Without the tax column, none was.
+
+### For the owner to decide
+Each of these follows from a rule or a gap that README.md or NOTES.md gives, but could hurt a user.
+- **Two closely related columns take the blame for a third column's outlier.** Take goods, its 19% tax and weight: (45.6, 8.66, 4), (51.2, 9.73, 4), (25.7, 4.88, 6), (27.4, 5.21, 6), (24.6, 4.67, 6), (37, 7.03, 4), (54.3, 10.32, 4), (39, 7.41, 6), (53.5, 10.17, 6) and (29.8, 5.66, 15), with a share of 0.1. Row 9 is at 10.9, and at 0.8 without its weight. Yet goods and tax get 49% each, and weight 2%, or 96% without the tax column. With a weight 10 standard deviations out in 200 rows, another column came first in 262 tables of 300, and in 291 beside start and end times. The suspects were right. The shares follow NOTES.md's formula, but SPEC.md asks for the columns that contribute most, and README.md's first example prints the first as the cause.
+- **Long tables miss a plane too, if the amounts are skewed.** I drew 1,000 orders with lognormal goods and shipping (medians 100 and 8, sigma 1), and made some totals 5 too high. With 20% wrong and a share of 0.25, 19 tables of 20 got no plane, and in those only 24% of the wrong totals were flagged. With 10% wrong and a share of 0.15, 5 of 20 got none, and all 20 with a sigma of 1.5.
+- **Times in microseconds can hide a slow request.** Row i starts at 1.8e15 + 1e6 * i, and ends 20, 35, 12, 28, 41, 17, 30, 24, 38 and 500 later, all of which an F64 holds exactly. With a share of 0.1, the rule of 14 digits gives `end = start + 30` with a tolerance of 576, and nothing is flagged. With 1.8e15 taken off, row 9 is flagged at 43. README.md could say to subtract such an origin.
