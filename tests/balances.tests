@@ -1,5 +1,9 @@
 // Tables with a balance: a column that's worked out to be 0, and is so but for rounding.
-import outliers { Report, find }
+import math
+import outliers { Report, find, find_with_gaps }
+import random
+import ../src/plain
+import ../src/samples
 
 // Goods, shipping and their total. The last order is ten times the rest.
 const orders = [
@@ -56,4 +60,105 @@ test "and a yes/no column beside large times" {
   })
 
   expect find(rows, 0.2).flagged() == [(2, F64.infinity()), (7, F64.infinity())]
+}
+
+// Ways to work out a balance. The second seldom gives exactly 0.
+type Formula = less_the_sum | less_each_part
+
+// The same right orders twice: with balances as they're worked out, and with exact ones.
+data Books { worked_out: List<List<F64>>, exact: List<List<F64>>, column: Int }
+
+// Draws the amounts' size and the balance's place. One order is far larger than the rest, and a
+// few are a cent out.
+fn drawn_books(formula: Formula, edit rng: random.Rng) -> Books {
+  (scale, column) = (F64(10).powi(rng.below(7)), rng.below(4))
+  var books = Books { worked_out: [], exact: [], column }
+  for row in 0..20 + rng.below(60) {
+    size = if row == 0 { scale * F64(10).powi(1 + rng.below(3)) } else { scale }
+    goods = (size * (10.0 + 50.0 * rng.float())).round_to(2)
+    shipping = (scale * (2.0 + 7.0 * rng.float())).round_to(2)
+    miss = if row % 20 == 19 { 0.01 } else { 0.0 }
+    total = (goods + shipping + miss).round_to(2)
+    balance = match formula {
+      :less_the_sum => total - (goods + shipping)
+      :less_each_part => total - goods - shipping
+    }
+
+    amounts = [goods, shipping, total]
+    books.worked_out.push(amounts[..column] + [balance] + amounts[column..])
+    books.exact.push(
+      amounts[..column] + [if miss == 0.0 { 0.0 } else { balance }] + amounts[column..]
+    )
+  }
+
+  books
+}
+
+// A balance's plane has to allow for its rounding, so that's all that may differ.
+fn Report.without_tolerances(self) -> Report {
+  Report { ..self, planes: @planes.map(plane => outliers.Plane { ..plane, tolerance: 0.0 }) }
+}
+
+test "right orders get the report that balances of exactly 0 would give" (
+  formula: Formula,
+  seed: u32,
+) {
+  var rng = random.new(seed)
+  books = drawn_books(formula, edit rng)
+  share = F64(1 + rng.below(4)) / 10.0
+  report = find(books.worked_out, share)
+  expect report.without_tolerances() == find(books.exact, share).without_tolerances()
+  for row in 1..books.worked_out.size {
+    is_on_planes = report.planes.all(plane => {
+      (math.dot(plane.coefficients, books.worked_out[row]) - plane.constant).abs()
+        <= plane.tolerance
+    })
+
+    expect report.distances[row].is_finite() == is_on_planes
+  }
+}
+
+test "and so do those with gaps, even if no complete row shows any rounding" (
+  formula: Formula,
+  seed: u32,
+) {
+  var rng = random.new(seed)
+  books = drawn_books(formula, edit rng)
+  complete = if rng.chance(0.5) { books.exact } else { books.worked_out }
+  var worked_out = samples.with_gaps(complete), exact = samples.with_gaps(books.exact)
+  for row in 1..complete.size {
+    var given = samples.punched(books.worked_out[row], 0.3, edit rng)
+    given[(books.column + 1 + rng.below(3)) % 4] = none
+    exact.push(List.filled_by(4, j => given[j].map(_ => books.exact[row][j])))
+    worked_out.push(given)
+  }
+
+  expect find_with_gaps(worked_out, 0.2).without_tolerances()
+    == find_with_gaps(exact, 0.2).without_tolerances()
+}
+
+test "a cent or a yes among zeros is off their plane, however large the other values are" {
+  (size, value) = (F64(10).powi(each(0..20)), each(0.01, -0.01, 1.0))
+  var rows = samples.correlated(1, 20, 1, 0.0).map(row => copy [size * (5.0 + row[0]), 0.0][..])
+  rows[3][1] = value
+  expect find(rows, 0.2, :distance(100.0)).flagged() == [(3, F64.infinity())]
+}
+
+test "a column gives the same distances in any tiny units, even with some zeros" (seed: u32) {
+  var rng = random.new(seed)
+  (unit, lowest) = (F64(10).powi(-1 - rng.below(30)), -rng.below(4))
+  rows = samples.correlated(seed, 40, 3, 0.5).map(row => {
+    copy [50.0 + 10.0 * row[0], if rng.chance(0.2) { 0.0 } else { F64(lowest) + row[1].exp() }][..]
+  })
+
+  if 2 * rows.count(row => row[1] == 0.0) > rows.size { return }
+  shrunk = rows.map(row => copy [row[0], unit * row[1]][..])
+  expect plain.are_near(find(shrunk, 0.2).distances, find(rows, 0.2).distances, 1e-9)
+}
+
+test "a column that's mostly 0 counts too, if its values aren't the size of any rounding" {
+  value = each(1e-9, 1e-12, 1e-20, 1e-100)
+  var rows = orders.map(row => row[..] + [0.0])
+  rows[6][3] = value
+  expect find(rows, 0.25).flagged() == [(6, F64.infinity()), (11, 26.4596)]
 }
