@@ -9,7 +9,7 @@
 2. Refinement never increases the core's covariance determinant beyond rounding.
 3. A row is flagged exactly when its distance passes its own cutoff.
 4. A core that lies flat in a plane is reported with that plane's equation, and every core row satisfies it. A row that obeys the planes but for rounding isn't put off them.
-5. The center, the covariance and the distances all describe the core that is reported.
+5. The center, the covariance and the distances all describe the core that is reported, with the rounding in its balances counted as 0.
 6. Wild rows within the bad share can't drag the center away just by being large, as long as the core is bigger than their number plus that of the columns. That goes for a column that's 0 in every good row too, where a value of size 1e15 or more is wild, whatever its units.
 7. A column that an outlier has is its suspect exactly when the row, without that column, is within its own cutoff.
 8. Rows with gaps never change the fit, or the results of any other row.
@@ -28,6 +28,7 @@
 - No start takes a wild row, which is one over 1,000 times as far from the columns' medians as a core has to reach. That holds even if it would make a flat core with some good rows.
 - A column that's nearly always 0 counts toward how far a core has to reach, with its least other value as its scale. So if its other values and the far rows together outnumber the bad share, a far row may not be wild, and may get into the core.
 - A column is taken to be 0 in every good row if it has enough zeros to fill a core. If it has a value of size 1e15 or more, its values from 1e12 up are wild too, since they would draw that one in. If such rows outnumber the bad share, none is wild by its size alone.
+- A balance's plane has a tolerance of 0 unless a complete row shows rounding there. A row with gaps has its balance cleared by the complete rows' limit or by its own values, with the center standing in for those that it lacks.
 - Callers don't name fill values, for now.
 - The center and covariance come from the core alone, with no later refit to the unflagged rows.
 - The covariance is scaled as if the rows outside the core were a normal distribution's tails. The more of them are really bad, the wider it errs, and the fewer the false alarms.

@@ -13,6 +13,7 @@ part with_gaps, count_rules
 
 import math
 import parallel
+import ./src/balances
 import ./src/calibration { Calibration }
 import ./src/contributions
 import ./src/core
@@ -127,8 +128,8 @@ pub fn find(rows: [List<F64>], bad_share: F64, cutoff: Cutoff = :false_alarm_rat
     core.is_core(result.core, core.size(rows.size, bad_share), rows.size)
   }
 
-  claim if succeeds { result.describes_its_core(Matrix.of_rows(rows)) }
-  claim if succeeds { not refine.can_tighten(Matrix.of_rows(rows), result.core) }
+  claim if succeeds { result.describes_its_core(table_of(rows)) }
+  claim if succeeds { not refine.can_tighten(table_of(rows), result.core) }
   claim if succeeds { refine.keep_falling(result.log_determinants) }
   claim if succeeds {
     result.log_determinants.last() is some(last) and last.is_finite() == result.planes.is_empty()
@@ -145,10 +146,10 @@ pub fn find(rows: [List<F64>], bad_share: F64, cutoff: Cutoff = :false_alarm_rat
 
   claim if succeeds { result.estimates.is_empty() }
 
-  claim if succeeds { result.names_its_suspects(Matrix.of_rows(rows)) }
+  claim if succeeds { result.names_its_suspects(table_of(rows)) }
   claim if succeeds and cutoff is :distance(given) { result.cutoff == given }
   claim if succeeds and cutoff is :false_alarm_rate(rate) {
-    result.cutoff == calibration_of(Matrix.of_rows(rows), result.core).cutoff(rate)
+    result.cutoff == calibration_of(table_of(rows), result.core).cutoff(rate)
   }
 
   claim if succeeds and cutoff is :count(count) {
@@ -254,8 +255,10 @@ fn checked_table(rows: [List<F64>]) -> Matrix fails Problem {
     }
   }
 
-  Matrix.of_rows(rows)
+  table_of(rows)
 }
+
+fn table_of(rows: [List<F64>]) -> Matrix { balances.cleared(Matrix.of_rows(rows)) }
 
 fn Cutoff.is_valid(self) -> Bool {
   match self {

@@ -72,7 +72,9 @@ fn refit(values: [List<F64>], report: Report, cutoff: Cutoff) -> (Fit, List<F64>
     every each in result.1 { identical(each, report.cutoff) }
   }
 
-  shape = Shape(Matrix.of_rows(values), report.core)
+  table = Matrix.of_rows(values)
+  found = balances.among(table)
+  shape = Shape(balances.cleared(table), report.core)
   calibration = Calibration {
     row_count: values.size,
     core_size: report.core.size,
@@ -80,7 +82,7 @@ fn refit(values: [List<F64>], report: Report, cutoff: Cutoff) -> (Fit, List<F64>
   }
 
   limits = cutoff.by_dimensions(calibration, report.cutoff)
-  (Fit { shape, inflation: calibration.inflation() }, limits)
+  (Fit { shape, inflation: calibration.inflation(), balances: found }, limits)
 }
 
 // Returns the cutoff of a row with gaps, for each number of dimensions that it could have.

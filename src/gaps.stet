@@ -1,11 +1,12 @@
 // Judges rows with gaps by a fit that they had no part in.
+import ./balances { Balance }
 import ./contributions { Contribution }
 import ./shape { Shape }
 import ./struck { Struck }
 import ./suspects { Suspect }
 
 // `inflation` is what the core's covariance is multiplied by.
-pub data Fit { shape: Shape, inflation: F64 }
+pub data Fit { shape: Shape, inflation: F64, balances: List<Balance> = [] }
 
 // What the value in a gap should be.
 pub data Estimate { row: Int, column: Int, value: F64 }
@@ -90,8 +91,15 @@ fn Fit.candidate(self, rest: Struck, take deviations: List<F64>, column: Int) ->
 fn Fit.distance_for(self, square: F64) -> F64 { (square / @inflation).sqrt() }
 
 fn Fit.deviations(self, values: [F64?]) -> List<F64> {
+  // A balance may have its rounding from a value that's missing, so the center stands in for that.
+  center = @shape.moments.center()
+  var row = List.filled_by(values.size, column => values[column] else center[column])
+  for balance in @balances {
+    if balance.is_rounding(row) { row[balance.column] = 0.0 }
+  }
+
   List.filled_by(values.size, column => {
-    if values[column] is some(value) { @shape.moments.deviation_of(column, value) } else { 0.0 }
+    if values[column] is none { 0.0 } else { @shape.moments.deviation_of(column, row[column]) }
   })
 }
 

@@ -373,6 +373,12 @@ fn Shape.measure_gaps(edit self, table: Matrix, core: [Int]) {
       }
     }
   }
+
+  // The equations are for the values as they were given, before any were cleared.
+  cleared = List.filled_by(@moments.units.size, j => table.cleared_under[j] / @moments.units[j])
+  for edit constraint in @constraints {
+    constraint.widest_gap += noise.in_sum(constraint.normal, cleared)
+  }
 }
 
 // Flatness is judged on average, so one row of a large core may miss by more than the margin. The
