@@ -33,3 +33,49 @@ test "nor do the last bits of a thousand" {
 
   expect find(rows, 0.25).core.all(row => row < 950)
 }
+
+// Ways to work out a value that's the same in most rows.
+type Source = quotient | markup | difference | elapsed
+
+// Returns a large value that the column comes from, and the value as it's worked out.
+fn Source.work_out(self, value: F64, edit rng: random.Rng) -> (F64, F64) {
+  amount = (10.0 + 90.0 * rng.float()).round_to(2)
+  large = match self {
+    :quotient | :markup => amount
+    :difference => (1e4 * rng.float()).round_to(2)
+    :elapsed => (1.8e9 + 1e5 * rng.float()).round_to(1)
+  }
+
+  (
+    large,
+    match self {
+      :quotient => large * value / large
+      :markup => large * (1.0 + value) / large - 1.0
+      :difference | :elapsed => (large + value).round_to(3) - large
+    },
+  )
+}
+
+// The rows with another value and the far ones together outnumber the bad share, so a core has to
+// take some of one kind.
+test "rounding in good rows doesn't decide whether a far row stays out" (
+  source: Source,
+  seed: u32,
+) {
+  var rng = random.new(seed)
+  (value, far) = (F64(1 + rng.below(300)) / 10.0 - 0.01, F64(10).powi(2 + rng.below(12)))
+  (other_count, far_count) = (8 + rng.below(3), 3 + rng.below(5))
+  var worked_out = List<List<F64>>(), exact = List<List<F64>>()
+  for row in 0..40 {
+    meant = if row < other_count { (0.4 * value).round_to(3) } else { value }
+    (large, found) = source.work_out(meant, edit rng)
+    weight = if row < 40 - far_count { 2.0 + 7.0 * rng.float() } else { far }
+    worked_out.push([large, found, weight])
+    exact.push([large, meant, weight])
+  }
+
+  has_far_row =
+    [worked_out, exact].map(rows => find(rows, 0.25).core.any(row => row >= 40 - far_count))
+  expect has_far_row[0] == has_far_row[1]
+  if far >= 1e6 { expect not has_far_row[0] }
+}
