@@ -10,7 +10,7 @@
 3. A row is flagged exactly when its distance passes its own cutoff.
 4. A core that lies flat in a plane is reported with that plane's equation, and every core row satisfies it. A row that obeys the planes but for rounding isn't put off them.
 5. The center, the covariance and the distances all describe the core that is reported, with the rounding in its balances counted as 0.
-6. Wild rows within the bad share can't drag the center away just by being large, as long as the core is bigger than their number plus that of the columns. That goes for a column that's 0 in every good row too, where a value of size 1e15 or more is wild, whatever its units.
+6. Wild rows within the bad share can't drag the center away just by being large, as long as the core is bigger than their number plus that of the columns. That goes for a column that's 0 in every good row too, where a value of size 1e15 or more is wild, whatever its units. Rounding in good rows doesn't let a wild row into the core.
 7. A column that an outlier has is its suspect exactly when the row, without that column, is within its own cutoff.
 8. Rows with gaps never change the fit, or the results of any other row.
 9. A row with its estimates filled in is on the planes, and at its reported distance, but for rounding.
@@ -26,6 +26,7 @@
 - One start's refined core is passed over, as hiding a clump, if another's finds its rows over 1.5 times as far, in total squared distance, as it finds the other's. Among the rest, the least determinant wins. Only cores whose planes determine the same columns are compared in these ways, and one with more planes always wins.
 - When rows tie for the last place in the core, the earlier ones get it. Row order can also matter above 2,000 rows, where one start uses a sample.
 - No start takes a wild row, which is one over 1,000 times as far from the columns' medians as a core has to reach. That holds even if it would make a flat core with some good rows.
+- If most of a column agrees with its median but for rounding, the starts take those values to be the median. Rounding here is 1e-13 of the median, or else 1e-14 of the largest column's median, up to 1e-5 of the column's own. Anything more is a real difference.
 - A column that's nearly always 0 counts toward how far a core has to reach, with its least other value as its scale. So if its other values and the far rows together outnumber the bad share, a far row may not be wild, and may get into the core.
 - A column is taken to be 0 in every good row if it has enough zeros to fill a core. If it has a value of size 1e15 or more, its values from 1e12 up are wild too, since they would draw that one in. If such rows outnumber the bad share, none is wild by its size alone.
 - A balance's plane has a tolerance of 0 unless a complete row shows rounding there. A row with gaps has its balance cleared by the complete rows' limit or by its own values, with the center standing in for those that it lacks.

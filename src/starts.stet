@@ -4,6 +4,7 @@ import parallel
 import ./eigen
 import ./matrix { Matrix }
 import ./robust
+import ./ties
 import ./wild
 
 type Start =
@@ -24,7 +25,8 @@ type Start =
 const pairwise_sample_size = 2000
 
 // Returns each start's guess at how far out the rows are, and then one by their farthest values.
-pub fn guesses(table: Matrix, count: Size) -> List<List<F64>> {
+pub fn guesses(given: Matrix, count: Size) -> List<List<F64>> {
+  table = ties.restored(given)
   scores = standardize(table)
   var all = parallel.map(Start.all, start => start.guess(scores))
   all.push(wild.guess(table, count))
