@@ -1,5 +1,7 @@
 // Tables with a column that's close to one of an equation's terms, but isn't in the equation.
-import outliers { Report, find_with_gaps }
+import math
+import outliers { Plane, Report, find_with_gaps }
+import random
 import ../src/samples { gap, with_gaps }
 
 fn Report.equations(self, names: [Str]) -> List<Text> {
@@ -47,4 +49,115 @@ test "a wrong start doesn't move the estimate of a due time" {
     expect report.outliers.any(each => each.row == row and each.distance.is_finite())
     expect report.estimates[row - 8].value.is_near(1800000535.1, 0.001)
   }
+}
+
+// Each has one equation, and a first column that has no part in it.
+type Record = ledger | log | invoice | two_clocks
+
+// `size` is 1 for an ordinary row. Far larger rows still obey the equation.
+fn Record.row(self, size: F64, edit rng: random.Rng) -> List<F64> {
+  (large, small) = (rng.float(), size * (2.0 + 18.0 * rng.float()))
+  match self {
+    :ledger => {
+      (opening, amount) = ((1e4 * large).round_to(2), small.round_to(2))
+      [(amount / 5.0).round_to(2), opening, amount, (opening + amount).round_to(2)]
+    }
+    :log => {
+      end = (1.8e9 + 86_400.0 * size * large).round_to(1)
+      [(end - 10.0 * rng.float()).round_to(1), end, (end + 30.1).round_to(1)]
+    }
+    :invoice => {
+      (goods, shipping) = ((1e3 * size * large).round_to(2), small.round_to(2))
+      [(0.19 * goods).round_to(2), goods, shipping, goods / 3.0 + shipping]
+    }
+    :two_clocks => {
+      start = 1.8e9 + 1e3 * large
+      [small + 1e-3 * rng.normal(), start, small, start + small]
+    }
+  }
+}
+
+// `unrelated` is the place of the column that has no part in the equation.
+data Drawn { rows: List<List<F64>>, unrelated: Int }
+
+// Shuffles the columns. The last four rows are far larger than the rest, or have a wrong value in
+// the unrelated column.
+fn drawn(record: Record, edit rng: random.Rng) -> Drawn {
+  var rows = List.filled_by(16 + rng.below(30), _ => record.row(1.0, edit rng))
+  for _ in 0..2 {
+    rows.push(record.row(F64(10).powi(1 + rng.below(6)), edit rng))
+    var wrong = record.row(1.0, edit rng)
+    wrong[0] = [0.0, -999.0, 1e15, 1e37][rng.below(4)]
+    rows.push(wrong)
+  }
+
+  var order = samples.first_rows(rows[0].size)
+  rng.shuffle(edit order)
+  Drawn {
+    rows: rows.map(row => order.map(column => row[column])),
+    unrelated: order.find(0) else panic("every column has a place"),
+  }
+}
+
+test "an equation has just its own columns, and every row that obeys it is on it" (
+  record: Record,
+  seed: u32,
+) {
+  var rng = random.new(seed)
+  Drawn { rows, unrelated } = drawn(record, edit rng)
+  report = find_with_gaps(with_gaps(rows), 0.25)
+  [plane] = report.planes else panic("there's one equation")
+  for j, coefficient in plane.coefficients { expect (coefficient == 0.0) == (j == unrelated) }
+  expect report.distances.all(distance => distance.is_finite())
+}
+
+// Returns how far a row misses an equation, and how far the rounding of its terms could take it.
+fn miss_and_rounding(plane: Plane, row: [F64]) -> (F64, F64) {
+  size = math.sum_of_pairs(plane.coefficients, row, (factor, value) => (factor * value).abs())
+  ((math.dot(plane.coefficients, row) - plane.constant).abs(), 1e-15 * size)
+}
+
+test "a row with its estimates filled in obeys the reported equation, however far out it is" (
+  record: Record,
+  seed: u32,
+) {
+  var rng = random.new(seed)
+  complete = drawn(record, edit rng).rows
+  rows = with_gaps(complete) + complete.map(row => {
+    var given = samples.punched(row, 0.2, edit rng)
+    given[rng.below(row.size)] = none
+    given
+  })
+
+  report = find_with_gaps(rows, 0.25)
+  expect report.distances.all(distance => distance.is_finite())
+  var filled = rows.map(row => row.map(value => value else 0.0))
+  for each in report.estimates { filled[each.row][each.column] = each.value }
+  for each in report.estimates {
+    if report.planes[0].coefficients[each.column] == 0.0 { continue }
+    (miss, rounding) = miss_and_rounding(report.planes[0], filled[each.row])
+    expect miss <= report.planes[0].tolerance + rounding
+  }
+}
+
+// The factor is so near 1 that it may be written as 1.
+test "a row that meets an equation as it's written is on it, up to the edge of its tolerance" (
+  seed: u32,
+) {
+  var rng = random.new(seed)
+  (factor, constant) = (1.0 + F64(10).powi(-8 - rng.below(7)) * rng.normal(), rng.normal())
+  origin = F64(10).powi(rng.below(7))
+  rows = List.filled_by(20, _ => {
+    value = origin + rng.normal()
+    copy [value, factor * value + constant][..]
+  })
+
+  // A row with a gap can't change the fit, so this one has a third column to lack.
+  complete = with_gaps(rows.map(row => row + [rng.normal()]))
+  plane = find_with_gaps(complete, 0.0).planes[0]
+  far = origin + F64(10).powi(rng.below(10)) * rng.normal()
+  written = plane.constant - plane.coefficients[0] * far + each(-0.99, 0.0, 0.99) * plane.tolerance
+  report =
+    find_with_gaps(complete + [[far, written, none], [far, factor * far + constant, none]], 0.0)
+  expect report.distances.all(distance => distance.is_finite())
 }
