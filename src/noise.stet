@@ -1,8 +1,8 @@
 // Follows rounding from large columns into the small ones that a plane ties to them. If
 // `end = start + wait`, a wait that's worked out from those times is no better than their last bit.
 import math
-import ./matrix { add_scaled }
 import ./moments { Moments }
+import ./remainder { Remainder }
 
 // Values are trusted to 14 digits, which allows for some arithmetic and a trip through a CSV file.
 pub const precision = 1e-14
@@ -30,17 +30,10 @@ pub fn is_needed(weight: F64, inverse_variance: F64, rounding: F64) -> Bool {
 
 // Returns the most noise that a plane passes to each column, given each column's own rounding.
 pub fn carried(moments: Moments, rounding: [F64]) -> List<F64> {
-  axes = matrix.identity(rounding.size)
-  var noise = List.filled(rounding.size, 0.0)
-  var left = List.filled_by(rounding.size, j => {
-    spread = moments.spread(j)
-    Remainder { normal: axes[j], across: moments.root[j], thickness: spread, spread }
-  })
-
-  // This is 1 over the variance that each fitted column shares with no other fitted one.
-  var inverse_variances = List.filled(rounding.size, 0.0)
+  var noise = List.filled(rounding.size, 0.0), inverse_variances = List.filled(rounding.size, 0.0)
+  var left = List.filled_by(rounding.size, j => Remainder(moments, j))
   loop {
-    for flat in left.filter(each => each.is_flat(rounding)) {
+    for flat in left.filter(each => is_flat(each, rounding)) {
       allowed = in_sum(flat.normal, rounding)
       passed = of_plane(allowed, flat.thickness)
       for j, weight in flat.normal {
@@ -50,23 +43,15 @@ pub fn carried(moments: Moments, rounding: [F64]) -> List<F64> {
       }
     }
 
-    left.retain(each => not each.is_flat(rounding))
+    left.retain(each => not is_flat(each, rounding))
     fitted = left.remove(next_to_fit(left) else return noise)
-    thickness = fitted.thickness
-    for j, weight in fitted.normal { inverse_variances[j] += (weight / thickness).powi(2) }
-    for edit each in left {
-      amount = math.dot(each.across, fitted.across) / thickness / thickness
-      add_scaled(edit each.across, -amount, fitted.across)
-      add_scaled(edit each.normal, -amount, fitted.normal)
-      each.thickness = matrix.length(each.across)
-    }
+    fitted.fit(edit left, edit inverse_variances)
   }
 }
 
-// The part of a column that the fitted ones don't explain, and the sum of columns that gives it.
-data Remainder { normal: List<F64>, across: List<F64>, thickness: F64, spread: F64 }
-
-fn Remainder.is_flat(self, rounding: [F64]) -> Bool { @thickness <= in_sum(@normal, rounding) }
+fn is_flat(rest: Remainder, rounding: [F64]) -> Bool {
+  rest.thickness <= in_sum(rest.normal, rounding)
+}
 
 fn next_to_fit(left: [Remainder]) -> Int? {
   shares = left.map(each => each.thickness / each.spread)

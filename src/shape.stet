@@ -5,6 +5,7 @@ import ./matrix { Matrix, add_scaled, block_size }
 import ./moments { Moments }
 import ./noise { precision }
 import ./plane { Plane }
+import ./terms { Terms }
 
 // A row has to miss a plane by this many times the rounding that a flat core may have. Otherwise a
 // core that was only just flat would put many good rows off its plane.
@@ -39,8 +40,8 @@ pub type Constraint {
   // in doubt.
   noise: F64,
   doubt: F64,
-  // The total spread of the terms that were left out for being under the rounding.
-  left_out: F64,
+  // The total spread of the terms that `combine` left out for being under the rounding.
+  left_out: F64 = 0.0,
   // Whether the rounding comes from larger columns that aren't in the equation.
   is_carried: Bool = false,
   widest_gap: F64 = 0.0,
@@ -76,11 +77,9 @@ fn Shape.fit(table: Matrix, moments: Moments, rounding: [F64], carried: [F64]) -
     } else {
       // Carried noise is allowed for only if it shows. Every row is asked, since a core can be free
       // of it by chance, or fit it with slightly wrong weights.
-      strict = shape.constraint_for(column, normal, own, noise.of_plane(own, thickness))
-      loose = Constraint {
-        ..shape.constraint_for(column, normal, passed, passed),
-        is_carried: true,
-      }
+      whole = Terms { column, normal, thickness, inverse_variances: shape.inverse_variances }
+      strict = shape.constraint_for(whole, own, noise.of_plane(own, thickness))
+      loose = Constraint { ..shape.constraint_for(whole, passed, passed), is_carried: true }
 
       is_noisy = thickness > own or loose.has_miss_over(strict.tolerance(), moments, table)
       shape.constraints.push(if is_noisy { loose } else { strict })
@@ -236,7 +235,6 @@ pub fn Shape.combine(self, plane: Constraint, factor: F64, other: Constraint) ->
     sum.rounding += times * part.rounding
     sum.noise += times * part.noise
     sum.doubt += part.doubt
-    sum.left_out += times * part.left_out
     sum.is_carried = sum.is_carried or part.is_carried
   }
 
@@ -341,26 +339,17 @@ fn Shape.normal_for(self, column: Int, along: [F64]) -> List<F64> {
   normal
 }
 
-// Leaves out each term that's under the rounding, so that the equation has no unrelated columns.
-fn Shape.constraint_for(
-  self,
-  column: Int,
-  take normal: List<F64>,
-  rounding: F64,
-  error: F64,
-) -> Constraint {
-  var doubt = 0.0, left_out = 0.0
-  for other, edit weight in normal[..column] {
-    spread = weight.abs() * @moments.spread(other)
-    if spread <= rounding {
-      weight = 0.0
-      left_out += spread
-    } else {
-      doubt = max(doubt, error * @inverse_variances[other].sqrt() / weight.abs())
+// `error` is how much of the rounding may really be in the core.
+fn Shape.constraint_for(self, take whole: Terms, rounding: F64, error: F64) -> Constraint {
+  Terms { column, normal, inverse_variances, .. } = whole.trimmed(@moments, rounding, error)
+  var doubt = 0.0
+  for j, weight in normal[..column] {
+    if weight != 0.0 {
+      doubt = max(doubt, error * inverse_variances[j].sqrt() / weight.abs())
     }
   }
 
-  Constraint { column, normal, rounding, noise: error, doubt, left_out }
+  Constraint { column, normal, rounding, noise: error, doubt }
 }
 
 fn Shape.measure_gaps(edit self, table: Matrix, core: [Int]) {
