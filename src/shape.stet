@@ -56,6 +56,7 @@ pub fn Shape.new(table: Matrix, rows: [Int]) -> Shape {
   // One plane's rounding can hide another plane, or bend it.
   shape = Shape.fit(table, moments, rounding, noise.carried(moments, rounding))
   shape.measure_gaps(table, rows)
+  for edit constraint in shape.constraints { constraint.snap(moments) }
   shape
 }
 
@@ -91,8 +92,9 @@ fn Shape.fit(table: Matrix, moments: Moments, rounding: [F64], carried: [F64]) -
 
 // Whether a row misses the written equation by more than `least`, but by no more than a few steps
 // of arithmetic on the larger columns could explain.
-fn Constraint.has_miss_over(self, least: F64, moments: Moments, table: Matrix) -> Bool {
+fn Constraint.has_miss_over(take self, least: F64, moments: Moments, table: Matrix) -> Bool {
   if @rounding <= least { return false }
+  @snap(moments)
   (written, unit) = (@as_plane(moments), moments.units[@column])
   var misses = List.filled(table.row_count, -written.constant)
   for j, coefficient in written.coefficients {
@@ -118,16 +120,35 @@ pub fn Shape.planes(self) -> List<Plane> {
   @constraints.map(constraint => constraint.as_plane(@moments))
 }
 
-// Rounding is taken out of the equation's numbers, so that it doesn't pass for a factor or a
-// constant. That uses only part of the room that the core's rows leave within the tolerance.
-fn Constraint.as_plane(self, moments: Moments) -> Plane {
-  unit = moments.units[@column]
+// Takes the rounding out of the weights, so that it doesn't pass for a factor. That uses only part
+// of the room that the core's rows leave within the tolerance. Rows are then measured and filled in
+// by the very numbers that are reported.
+fn Constraint.snap(edit self, moments: Moments) {
   room = @tolerance() - @widest_gap - @rounding
   per_term = room / 2.0 / F64(@normal.count(weight => weight != 0.0))
+  for j, edit weight in @normal[..@column] {
+    if weight == 0.0 { continue }
+    ratio = moments.units[@column] / moments.units[j]
+    factor = digits.snapped(weight * ratio, per_term / moments.reach[j] * ratio)
+    if factor == weight * ratio { continue }
+
+    // The true factor may not be round after all, so this is one more tilt.
+    shift = (factor / ratio - weight).abs()
+    @noise += shift * moments.spread(j)
+    @doubt += shift / weight.abs()
+    weight = factor / ratio
+  }
+}
+
+// The constant has no more digits than the rows support.
+fn Constraint.as_plane(self, moments: Moments) -> Plane {
+  unit = moments.units[@column]
   coefficients = List.filled_by(@normal.size, j => {
-    if j == @column or @normal[j] == 0.0 { return @normal[j] }
-    allowance = per_term / moments.reach[j]
-    digits.snapped(@normal[j] * unit / moments.units[j], allowance * unit / moments.units[j])
+    if j == @column or @normal[j] == 0.0 {
+      @normal[j]
+    } else {
+      @normal[j] * unit / moments.units[j]
+    }
   })
 
   // A column of one value has no rounding to take out.
@@ -388,10 +409,10 @@ simd fn Constraint.gaps(self, block: [List<F64>]) -> (List<F64>, List<F64>) {
   (gaps, sizes)
 }
 
-// Whether a row is on the plane. With the slack on the left, a row that overflowed gives a NaN, and
-// so is off it.
+// Whether a row is on the plane. The written constant may be off the mean's by up to the rounding.
+// With the slack on the left, a row that overflowed gives a NaN, and so is off it.
 pub fn Constraint.holds(self, miss: F64, size: F64, squared_distance: F64) -> Bool {
-  miss - @slack(size, squared_distance) <= @tolerance()
+  miss - @slack(size, squared_distance) <= @tolerance() + @rounding
 }
 
 // Returns how much a row may miss by for rounding alone, given the size of its terms.
