@@ -118,3 +118,8 @@ pub fn with_gaps(rows: [List<F64>]) -> List<List<F64?>> {
 pub fn punched(values: [F64], chance: F64, edit rng: random.Rng) -> List<F64?> {
   values.map(value => if rng.chance(chance) { none } else { some(value) })
 }
+
+// Leaves out the columns whose bits are set.
+pub fn lacking(row: [F64], bits: Int) -> List<F64?> {
+  List.filled_by(row.size, j => if ((bits >> j) & 1) == 1 { none } else { some(row[j]) })
+}

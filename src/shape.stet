@@ -92,10 +92,11 @@ fn Shape.fit(table: Matrix, moments: Moments, rounding: [F64], carried: [F64]) -
 
 // Whether a row misses the written equation by more than `least`, but by no more than a few steps
 // of arithmetic on the larger columns could explain.
-fn Constraint.has_miss_over(take self, least: F64, moments: Moments, table: Matrix) -> Bool {
+fn Constraint.has_miss_over(self, least: F64, moments: Moments, table: Matrix) -> Bool {
   if @rounding <= least { return false }
-  @snap(moments)
-  (written, unit) = (@as_plane(moments), moments.units[@column])
+  var snapped = copy self
+  snapped.snap(moments)
+  (written, unit) = (snapped.as_plane(moments), moments.units[@column])
   var misses = List.filled(table.row_count, -written.constant)
   for j, coefficient in written.coefficients {
     if coefficient != 0.0 { add_scaled(edit misses, coefficient, table.columns[j]) }
@@ -243,7 +244,7 @@ pub fn Shape.combine(self, plane: Constraint, factor: F64, other: Constraint) ->
     rounding: 0.0,
     noise: 0.0,
     doubt: 0.0,
-    left_out: 0.0,
+    left_out: plane.left_out + factor.abs() * other.left_out,
     is_carried: false,
   }
 
@@ -269,6 +270,7 @@ pub fn Shape.combine(self, plane: Constraint, factor: F64, other: Constraint) ->
     }
   }
 
+  sum.noise += sum.left_out  // Leaving a term out tilts the plane.
   sum
 }
 

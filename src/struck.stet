@@ -75,7 +75,7 @@ fn Struck.strike(edit self, column: Int, rank: fn(Constraint, F64) -> F64) {
   // The other planes hold without this column, once the pin has been put in for it.
   pin = copy @planes[at]
   for k, weight in weights {
-    if k == at or weight == 0.0 { continue }
+    if k == at or not @planes[k].fixes(weight, inverse_variance) { continue }
     @planes[k] = @shape.combine(@planes[k], -weight / weights[at], pin)
   }
 

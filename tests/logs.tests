@@ -158,14 +158,9 @@ test "the two planes together name the one wrong value, whatever its size" {
   expect outlier.suspects.all(each => each.column == column or each.column + column == 2)
 }
 
-// Leaves out the columns whose bits are set.
-fn lacking(row: [F64], bits: Int) -> List<F64?> {
-  List.filled_by(row.size, j => if ((bits >> j) & 1) == 1 { none } else { some(row[j]) })
-}
-
 // Adds a copy of each row for each way of leaving out one or more columns.
 fn with_every_gap(rows: [List<F64>]) -> List<List<F64?>> {
-  List.filled_by(1 << rows[0].size, bits => rows.map(row => lacking(row, bits))).flatten()
+  List.filled_by(1 << rows[0].size, bits => rows.map(row => samples.lacking(row, bits))).flatten()
 }
 
 test "no gap puts a log's row off its planes, and a lone gap gets its value back" {
@@ -181,7 +176,7 @@ test "a wrong elapsed time shows in any row that has enough to check it by" {
   var wrong = copy steady_log()[7]
   wrong[3] += 1.0
   bits = each(1..16)
-  rows = with_every_gap(steady_log()) + [lacking(wrong, bits)]
+  rows = with_every_gap(steady_log()) + [samples.lacking(wrong, bits)]
   report = find_with_gaps(rows, 0.1, :distance(3.0))
   expect (report.distances[640] == F64.infinity()) == (bits is 0b0001 | 0b0010 | 0b0100 | 0b0101)
 }
