@@ -1,7 +1,7 @@
 // The columns that an outlier is put down to.
-import outliers { Outlier, find }
+import outliers { Outlier, find, find_with_gaps }
 import ../src/plain
-import ../src/samples
+import ../src/samples { gap, with_gaps }
 
 fn columns_of(outlier: Outlier) -> List<Int> { outlier.contributions.map(each => each.column) }
 
@@ -40,4 +40,44 @@ test "each plane that a row is off counts equally" {
   rows[0] = [50.0, 1.001, 2.0, 900.0]
   outlier = find(rows, 0.2).outliers[0]
   expect outlier.contributions.map(each => (each.column, each.share)) == [(1, 0.5), (3, 0.5)]
+}
+
+fn Outlier.rounded_shares(self) -> List<(Int, F64)> {
+  @contributions.map(each => (each.column, each.share.round_to(4)))
+}
+
+// Goods, their tax and weight. The last weight is odd.
+const parcels: List<List<F64>> = [
+  [45.6, 8.66, 4.0],
+  [51.2, 9.73, 4.0],
+  [25.7, 4.88, 6.0],
+  [27.4, 5.21, 6.0],
+  [24.6, 4.67, 6.0],
+  [37.0, 7.03, 4.0],
+  [54.3, 10.32, 4.0],
+  [39.0, 7.41, 6.0],
+  [53.5, 10.17, 6.0],
+  [29.8, 5.66, 15.0],
+]
+
+test "goods and their tax aren't blamed for an odd weight" {
+  report = find_with_gaps(with_gaps(parcels + [[29.8, 56.6, gap]]), 0.1)
+  [heavy, overtaxed] = report.outliers else panic("two rows are flagged")
+  expect heavy.row == 9 and heavy.distance.round_to(4) == 10.9026
+  expect heavy.rounded_shares() == [(2, 0.7054), (0, 0.1475), (1, 0.1471)]
+  expect heavy.suspects.map(each => (each.column, each.distance.round_to(4))) == [(2, 0.7922)]
+  expect overtaxed.rounded_shares() == [(1, 0.9626), (0, 0.0374)]
+}
+
+test "nor with a gross column, which gets a share only if it stands in for a gap" {
+  rows = parcels.map(row => row + [(row[0] + row[1]).round_to(2)])
+    + [[29.8, 5.66, 15.0, gap], [gap, 5.66, 15.0, 35.46]]
+  flagged = find_with_gaps(with_gaps(rows), 0.1).outliers
+  expect flagged.map(each => (each.row, each.distance.round_to(4)))
+    == [(9, 10.9026), (10, 10.9026), (11, 10.9026)]
+  expect flagged.map(each => each.rounded_shares()) == [
+    [(2, 0.7054), (0, 0.1475), (1, 0.1471)],
+    [(2, 0.7054), (0, 0.1475), (1, 0.1471)],
+    [(2, 0.7053), (3, 0.1475), (1, 0.1472)],
+  ]
 }
