@@ -53,6 +53,17 @@ pub fn distance_terms(row: [F64], center: [F64], spread: [List<F64>]) -> List<F6
   })
 }
 
+// Returns the size of each column's term, but no more than the greater of its squared distance
+// alone and what the row's loses without it.
+pub fn capped_terms(row: [F64], center: [F64], spread: [List<F64>]) -> List<F64> {
+  terms = distance_terms(row, center, spread)
+  List.filled_by(row.size, j => {
+    others = without(spread, j).map(entries => without(entries, j))
+    loss = total(terms) - total(distance_terms(without(row, j), without(center, j), others))
+    min(terms[j].abs(), max((row[j] - center[j]).powi(2) / spread[j][j], loss))
+  })
+}
+
 // Returns how far rounding may move a squared distance or a determinant, relative to its size. The
 // first term is for the covariance's rounding, and the second for the center's.
 pub fn rounding(center: [F64], spread: [List<F64>]) -> F64 {

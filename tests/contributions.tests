@@ -1,20 +1,38 @@
 // The columns that an outlier is put down to.
 import outliers { Outlier, find, find_with_gaps }
+import random
 import ../src/plain
 import ../src/samples { gap, with_gaps }
 
 fn columns_of(outlier: Outlier) -> List<Int> { outlier.contributions.map(each => each.column) }
 
-test "shares are the sizes of the textbook distance's terms, largest first" (seed: u16) {
+test "shares are the sizes of the textbook distance's capped terms, largest first" (seed: u16) {
   rows = samples.correlated(seed, 20, 3, 0.8)
   report = find(rows, 0.2, :distance(0.0))
   for outlier in report.outliers {
-    terms = plain.distance_terms(rows[outlier.row], report.center, report.covariance)
-    total = plain.total(terms.map(term => term.abs()))
-    expect columns_of(outlier) == [0, 1, 2].sorted_by(column => -terms[column].abs())
+    sizes = plain.capped_terms(rows[outlier.row], report.center, report.covariance)
+    expect columns_of(outlier) == [0, 1, 2].sorted_by(column => -sizes[column])
     for each in outlier.contributions {
-      expect each.share.is_near(terms[each.column].abs() / total, 1e-9)
+      expect each.share.is_near(sizes[each.column] / plain.total(sizes), 1e-9)
     }
+  }
+}
+
+test "an odd value is named first, however close two other columns are to each other" (seed: u32) {
+  var rng = random.new(seed)
+  (closeness, at) = (F64(10).powi(-rng.below(10)), rng.below(3))
+  var rows = samples.correlated(Int(seed) + 1, 200, 3, 0.0).map(row => {
+    pair = [row[0], row[0] + closeness * row[1]]
+    pair[..at] + [row[2]] + pair[at..]
+  })
+
+  rows[0][at] = F64(12 + rng.below(100)).copysign(rng.normal())
+
+  // A fourth column lets a copy of the row have a gap.
+  complete = with_gaps(rows.map(row => row + [rng.normal()]))
+  flagged = find_with_gaps(complete + with_gaps([rows[0] + [gap]]), 0.1).outliers
+  for row in [0, 200] {
+    expect flagged.any(outlier => outlier.row == row and columns_of(outlier)[0] == at)
   }
 }
 
