@@ -43,7 +43,7 @@
 - Each plane gives one column in terms of earlier ones that no plane determines. So after `end = start + wait`, `elapsed = end - start` reads `elapsed = wait`. A plane's column gets no share of the distance of a row that's on the plane.
 - Such a plane is allowed the last bit of the large columns, so its tolerance is about 6e-6 with times near 1.8e9. That's only if the core needs it or some row of the table shows that rounding, so an exact `cost = 2 * wait` keeps its own tolerance. A plane that's widened in this way is never the one that's swamped, and a row may miss it by a sixteenth of its tolerance more for each standard deviation that the row is out.
 - Rounding that's carried in this way explains at most 1/256 of a column's spread. None is carried to a wait that varies only past the times' 14th digit, since it isn't in their equation.
-- A column's share is the size of its term in the squared distance, over the total size of the terms. For a row that's off some planes, the terms are those of their equations, and each plane counts equally. A column with no share isn't listed.
+- A column's share is the size of its term in the squared distance, over the total of those sizes. A term counts for no more than the greater of that column's squared distance alone, and what the row's squared distance loses without it, once the columns that planes determine are left out. For a row that's off some planes, the terms are those of their equations, with no such cap, and each plane counts equally. A column with no share isn't listed.
 - A row's distance without a column is by the reported center and covariance with that column struck out. Nothing is refitted or rescaled, and the struck value's size makes no difference. In a table of one column, it's 0.
 - With a flat core, that distance is infinite if the other values still break an equation among the other columns, and is otherwise measured within the planes. An equation that comes from combining two planes has both of their tolerances.
 - Suspects come with the least distance first, and at a tie the earlier column. Distances that agree to 13 digits are a tie, and are given as the same number.

@@ -1,42 +1,66 @@
 // Says which columns make a row far from the core.
 import math
 import ./matrix { Matrix }
+import ./moments { Moments }
 import ./shape { Shape }
 
 pub data Contribution { column: Int, share: F64 }
 
-// A squared distance is a sum with a term for each column, which is that column's Shapley value
-// (Mayrhofer and Filzmoser 2023). Shares go by the sizes of the terms, since a large negative one
-// also marks a column of the relation that's broken. A row that's off some planes is infinitely far
-// because of those alone, so their equations' terms are used, with each plane counting equally.
 pub fn of(shape: Shape, table: Matrix, row: Int) -> List<Contribution> {
   deviations = shape.moments.deviations(table, [row]).flatten()
-  var sums = shape.broken_normals(deviations)
-  if sums.is_empty() { sums.push(shape.apply_inverse(direction(deviations))) }
-  of_sums(sums, deviations)
+  normals = shape.broken_normals(deviations)
+  if not normals.is_empty() { return of_planes(normals, deviations) }
+  scaled = direction(deviations)
+  of_distance(shape.moments, scaled, shape.apply_inverse(scaled), shape.inverse_variances)
 }
 
-// Shares out the terms of some weighted sums of a row's deviations, with each sum counting equally.
-pub fn of_sums(sums: [List<F64>], deviations: [F64]) -> List<Contribution> {
+// A squared distance is a sum with a term for each column, which is that column's Shapley value
+// (Mayrhofer and Filzmoser 2023). Shares go by the sizes of the terms, since a large negative one
+// also marks a column of the relation that's broken. But two close columns have huge terms that
+// cancel, so a term counts for no more than its column explains, alone or on top of the others.
+//
+// `weights` is the inverse covariance times the deviations, and `inverse_variances` is its
+// diagonal.
+pub fn of_distance(
+  moments: Moments,
+  deviations: [F64],
+  weights: [F64],
+  inverse_variances: [F64],
+) -> List<Contribution> {
+  listed(as_shares(List.filled_by(weights.size, j => {
+    if weights[j] == 0.0 { return 0.0 }
+    alone = (deviations[j] / moments.spread(j)).powi(2)
+    lost_without = weights[j].powi(2) / inverse_variances[j]
+    min((weights[j] * deviations[j]).abs(), max(alone, lost_without))
+  })))
+}
+
+// A row that's off some planes is infinitely far because of those alone, so their equations' terms
+// are used, with each plane counting equally.
+pub fn of_planes(normals: [List<F64>], deviations: [F64]) -> List<Contribution> {
   var shares = List.filled(deviations.size, 0.0)
-  for weights in sums {
-    matrix.add_scaled(edit shares, 1.0 / F64(sums.size), term_shares(weights, deviations))
+  for normal in normals {
+    sizes = List.filled_by(normal.size, j => {
+      if normal[j] == 0.0 { 0.0 } else { (normal[j] * deviations[j]).abs() }
+    })
+
+    matrix.add_scaled(edit shares, 1.0 / F64(normals.size), as_shares(sizes))
   }
 
+  listed(shares)
+}
+
+fn listed(shares: [F64]) -> List<Contribution> {
   List
     .filled_by(shares.size, column => Contribution { column, share: shares[column] })
     .filter(each => each.share > 0.0)
     .sorted_by(each => -each.share)
 }
 
-// Returns each term's share of the total size of a weighted sum's terms.
-fn term_shares(weights: [F64], deviations: [F64]) -> List<F64> {
-  sizes = direction(List.filled_by(weights.size, j => {
-    if weights[j] == 0.0 { 0.0 } else { (weights[j] * deviations[j]).abs() }
-  }))
-
-  total = math.sum(sizes)
-  sizes.map(size => size / total)
+fn as_shares(sizes: [F64]) -> List<F64> {
+  scaled = direction(sizes)
+  total = math.sum(scaled)
+  scaled.map(size => size / total)
 }
 
 // Scales a vector so that its largest entry has size 1. If some overflowed, only those are left.

@@ -46,18 +46,18 @@ pub fn Fit.contributions(self, values: [F64?]) -> List<Contribution> {
   (missing, deviations) = (missing_columns(values), @deviations(values))
   exact = Struck(@shape, missing, deviations)
   is_off = not exact.broken_normals(deviations).is_empty()
-  found = shares(Struck.as_written(@shape, missing), deviations, is_off)
-  if found.is_empty() { shares(exact, deviations, is_off) } else { found }
+  found = @shares(Struck.as_written(@shape, missing), deviations, is_off)
+  if found.is_empty() { @shares(exact, deviations, is_off) } else { found }
 }
 
-fn shares(rest: Struck, deviations: [F64], is_off: Bool) -> List<Contribution> {
-  sums: List<List<F64>> = if is_off {
-    rest.broken_normals(deviations)
-  } else {
-    [rest.apply_inverse(contributions.direction(deviations))]
+fn Fit.shares(self, rest: Struck, deviations: [F64], is_off: Bool) -> List<Contribution> {
+  if is_off {
+    return contributions.of_planes(rest.broken_normals(deviations), deviations)
   }
 
-  contributions.of_sums(sums, deviations)
+  scaled = contributions.direction(deviations)
+  (weights, inverse_variances) = rest.apply_inverse(scaled)
+  contributions.of_distance(@shape.moments, scaled, weights, inverse_variances)
 }
 
 // Returns the row's distance without each column that it has, and the value that it should have

@@ -132,13 +132,19 @@ pub fn Struck.broken_normals(self, row: [F64]) -> List<List<F64>> {
   @planes.filter(plane => not @is_on(plane, row, filled, square)).map(plane => plane.normal)
 }
 
-// Multiplies a row by the inverse of the covariance of the columns that are left free.
-pub fn Struck.apply_inverse(self, row: [F64]) -> List<F64> {
+// Multiplies a row by the inverse of the covariance of the columns that are left free. It also
+// returns that inverse's diagonal.
+pub fn Struck.apply_inverse(self, row: [F64]) -> (List<F64>, List<F64>) {
   whitened = @fill(row).whitened
-  List.filled_by(row.size, column => {
-    is_struck = @moves.any(move => move.column == column)
-    if is_struck { 0.0 } else { math.dot(@axis(column).whitened, whitened) }
-  })
+  var product = List.filled(row.size, 0.0), diagonal = List.filled(row.size, 0.0)
+  for column in 0..row.size {
+    if @moves.any(move => move.column == column) { continue }
+    axis = @axis(column).whitened
+    product[column] = math.dot(axis, whitened)
+    diagonal[column] = math.dot(axis, axis)
+  }
+
+  (product, diagonal)
 }
 
 fn Struck.square_within(self, filled: Filled) -> F64 {

@@ -37,7 +37,7 @@ const people: List<List<Int>> = [
 test "an ordinary but wrong value is the suspect, though it has no share" {
   outlier = outlier_among(scores, [25.0, 18.0, 25.0])
   expect outlier.distance.round_to(3) == 8.007
-  expect outlier.rounded_shares() == [(0, 0.629), (2, 0.371)]
+  expect outlier.rounded_shares() == [(0, 0.687), (2, 0.313)]
   expect outlier.rounded_suspects() == [(1, 1.2516)]
 }
 
