@@ -1,8 +1,7 @@
 # Notes
 
 ## Open questions
-- Should rows with gaps use up a count? A count is meant to limit all of the flagged rows, but a far row with gaps would then raise every row's cutoff and could unflag a complete one, against rule 8. So rule 8 stands: the cutoff comes from the complete rows, and rows with gaps that pass it are flagged on top of the count, even a count of 0. Counting them needs an exception to rule 8.
-- Does the answer on a column that's nearly always 0 also cover one that's nearly always some other value? The fit treats them alike, but the test "nor when the wild values are in a column of one value" is only eased for 0. So it still fails on about one in 20,000 of its flat tables, such as seed 67275, where the column is nearly always 900, and 19 odd rows outnumber a share of 16.
+None.
 
 ## Rules that must always hold
 1. The core holds exactly the stated number of my rows, and none of them twice.
@@ -20,14 +19,14 @@
 ## Other rules
 - A bad share of 0.5 or more is refused, and so is a core with no more rows than columns, since any such rows lie in a plane.
 - The cutoff is a distance, a rate of false alarms or a count of rows, and the default is a rate of 2.5%.
-- A count's cutoff is the least distance, from 0 up, that no more than that many complete rows pass. Those that are infinitely far use up the count, and if they outnumber it, the cutoff is the greatest finite distance of a complete row. Only distances that are exactly equal tie.
+- A count's cutoff is the least distance, from 0 up, that no more than that many complete rows pass. Those that are infinitely far use up the count, and if they outnumber it, the cutoff is the greatest finite distance of a complete row. Only distances that are exactly equal tie. Rows with gaps don't use up a count.
 - A row that's off a plane is infinitely far, and a row on the planes is measured within them.
 - Refinement doesn't stop early. It runs until no step tightens the core, which can take thousands of steps if the rows are evenly spread.
 - One start's refined core is passed over, as hiding a clump, if another's finds its rows over 1.5 times as far, in total squared distance, as it finds the other's. Among the rest, the least determinant wins. Only cores whose planes determine the same columns are compared in these ways, and one with more planes always wins.
 - When rows tie for the last place in the core, the earlier ones get it. Row order can also matter above 2,000 rows, where one start uses a sample.
 - No start takes a wild row, which is one over 1,000 times as far from the columns' medians as a core has to reach. That holds even if it would make a flat core with some good rows.
 - If most of a column agrees with its median but for rounding, the starts take those values to be the median. Rounding here is 1e-13 of the median, or else 1e-14 of the largest column's median, up to 1e-5 of the column's own. Anything more is a real difference.
-- A column that's nearly always 0 counts toward how far a core has to reach, with its least other value as its scale. So if its other values and the far rows together outnumber the bad share, a far row may not be wild, and may get into the core.
+- A column that's nearly always one value, 0 or any other, counts toward how far a core has to reach. Its scale is the least gap between that value and another, or 0. So if its other values and the far rows together outnumber the bad share, a far row may not be wild, and huge values may get into the core and go unflagged. That's an exception to rule 6.
 - A column is taken to be 0 in every good row if it has enough zeros to fill a core. If it has a value of size 1e15 or more, its values from 1e12 up are wild too, since they would draw that one in. If such rows outnumber the bad share, none is wild by its size alone.
 - A balance's plane has a tolerance of 0 unless a complete row shows rounding there. A row with gaps has its balance cleared by the complete rows' limit or by its own values, with the center standing in for those that it lacks.
 - Callers don't name fill values, for now.

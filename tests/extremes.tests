@@ -208,11 +208,17 @@ fn spoiled_table(kind: samples.Kind, seed: u32) -> (List<List<F64>>, Int) {
   (rows, wild_count)
 }
 
-// Counts the spoiled rows, and the others that aren't 0 in a column where nine rows in ten are.
+// Counts the spoiled rows, and the others that differ in a column where nine rows in ten agree.
 fn count_odd(rows: [List<F64>], wild_count: Int) -> Int {
-  sparse = samples.first_rows(rows[0].size)
-    .filter(column => 10 * rows.count(row => row[column] == 0.0) >= 9 * rows.size)
-  wild_count + rows[wild_count..].count(row => sparse.any(column => row[column] != 0.0))
+  steady = samples.first_rows(rows[0].size).filter_map(column => {
+    values = rows.map(row => row[column])
+    usual =
+      try values.first_where(value => 10 * values.count(each => each == value) >= 9 * rows.size)
+    (column, usual)
+  })
+
+  wild_count
+    + rows[wild_count..].count(row => steady.any(((column, usual)) => row[column] != usual))
 }
 
 test "nor when the wild values are in a column of one value, in any kind of table" (
@@ -236,6 +242,13 @@ test "wild rows stay out, though a column that's nearly always 0 overfills the b
   wild = plain.wild_rows(rows, 24)
   expect wild == samples.first_rows(16).filter(row => not rows[row].has(-1e6))
   expect find(rows, 0.4).core.all(row => not wild.has(row))
+}
+
+test "and so they do when that column is nearly always 900" {
+  (rows, wild_count) = spoiled_table(:flat, 67275)
+  expect count_odd(rows, wild_count) == 19
+  wild = plain.wild_rows(rows, 24)
+  expect not wild.is_empty() and find(rows, 0.4).core.all(row => not wild.has(row))
 }
 
 // Under 1e15, nothing tells such a column from a yes/no one, so the good rows are all near.
