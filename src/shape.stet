@@ -50,7 +50,8 @@ pub type Constraint {
 pub fn Shape.new(table: Matrix, rows: [Int]) -> Shape {
   moments = Moments(table, rows)
   rounding = List.filled_by(table.columns.size, j => rounding_of(moments, j, rows.size))
-  var shape = Shape.fit(table, moments, rounding, List.filled(rounding.size, 0.0))
+  no_noise = List.filled(rounding.size, 0.0)
+  var shape = Shape.fit(table, moments, rounding, no_noise, stops_at_plane: true)
   if not shape.is_flat() { return shape }
 
   // One plane's rounding can hide another plane, or bend it.
@@ -61,7 +62,13 @@ pub fn Shape.new(table: Matrix, rows: [Int]) -> Shape {
 }
 
 // `rounding` is each column's own, and `carried` is what it may have from larger columns.
-fn Shape.fit(table: Matrix, moments: Moments, rounding: [F64], carried: [F64]) -> Shape {
+fn Shape.fit(
+  table: Matrix,
+  moments: Moments,
+  rounding: [F64],
+  carried: [F64],
+  stops_at_plane: Bool = false,
+) -> Shape {
   var shape = Shape { moments, inverse_variances: List.filled(rounding.size, 0.0) }
   var basis = List<List<F64>>()
   for column in 0..table.columns.size {
@@ -76,24 +83,28 @@ fn Shape.fit(table: Matrix, moments: Moments, rounding: [F64], carried: [F64]) -
       for j, weight in normal { shape.inverse_variances[j] += (weight / thickness).powi(2) }
       basis.push(across.map(entry => entry / thickness))
     } else {
-      // Carried noise is allowed for only if it shows. Every row is asked, since a core can be free
-      // of it by chance, or fit it with slightly wrong weights.
-      whole = Terms { column, normal, thickness, inverse_variances: shape.inverse_variances }
-      strict = shape.constraint_for(whole, own, noise.of_plane(own, thickness))
-      loose = Constraint { ..shape.constraint_for(whole, passed, passed), is_carried: true }
-
-      is_noisy = thickness > own or loose.has_miss_over(strict.tolerance(), moments, table)
-      shape.constraints.push(if is_noisy { loose } else { strict })
+      whole = Terms { column, normal, thickness, inverse_variances: copy shape.inverse_variances }
+      shape.constraints.push(shape.plane_for(whole, own, passed, table))
+      if stops_at_plane { break }
     }
   }
 
   shape
 }
 
+// Carried noise is allowed for only if it shows. Every row is asked, since a core can be free of it
+// by chance, or fit it with slightly wrong weights.
+fn Shape.plane_for(self, whole: Terms, own: F64, passed: F64, table: Matrix) -> Constraint {
+  strict = @constraint_for(whole, own, noise.of_plane(own, whole.thickness))
+  if whole.thickness <= own and passed <= strict.tolerance() { return strict }
+  loose = Constraint { ..@constraint_for(whole, passed, passed), is_carried: true }
+  is_noisy = whole.thickness > own or loose.has_miss_over(strict.tolerance(), @moments, table)
+  if is_noisy { loose } else { strict }
+}
+
 // Whether a row misses the written equation by more than `least`, but by no more than a few steps
 // of arithmetic on the larger columns could explain.
 fn Constraint.has_miss_over(self, least: F64, moments: Moments, table: Matrix) -> Bool {
-  if @rounding <= least { return false }
   var snapped = copy self
   snapped.snap(moments)
   (written, unit) = (snapped.as_plane(moments), moments.units[@column])

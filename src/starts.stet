@@ -27,13 +27,14 @@ const pairwise_sample_size = 2000
 // Returns each start's guess at how far out the rows are, and then one by their farthest values.
 pub fn guesses(given: Matrix, count: Size) -> List<List<F64>> {
   table = ties.restored(given)
+  (by_farthest, wild_rows) = (wild.guess(table, count), wild.rows(table, count))
   scores = standardize(table)
   var all = parallel.map(Start.all, start => start.guess(scores))
-  all.push(wild.guess(table, count))
+  all.push(by_farthest)
 
   // If most rows tie along an axis, its spread is just rounding. The good rows that don't tie would
   // then seem farther than wild ones that do.
-  for row in wild.rows(table, count) {
+  for row in wild_rows {
     for edit guess in all { guess[row] = F64.infinity() }
   }
 
@@ -41,8 +42,8 @@ pub fn guesses(given: Matrix, count: Size) -> List<List<F64>> {
 }
 
 // Puts the columns on one scale, so that their units don't matter.
-fn standardize(table: Matrix) -> Matrix {
-  claim result.row_count == table.row_count
+fn standardize(take table: Matrix) -> Matrix {
+  claim result.row_count == (old table).row_count
 
   Matrix(table.row_count, table.columns.map(column => robust.scores(column)))
 }
