@@ -51,6 +51,15 @@ test "a wrong start doesn't move the estimate of a due time" {
   }
 }
 
+test "nor in any log of 20 such rows" (seed: u32) {
+  var rng = random.new(seed)
+  rows = List.filled_by(20, _ => Record.log.row(1.0, edit rng))
+    + [[0.0, 1800000505.0, gap], [1e37, 1800000505.0, gap]]
+  report = find_with_gaps(with_gaps(rows), 0.15)
+  expect report.equations(["start", "end", "due"]) == ["due = end + 30.1"]
+  expect report.estimates.map(each => each.value.is_near(1800000535.1, 0.001)) == [true, true]
+}
+
 // Each has one equation, and a first column that has no part in it.
 type Record = ledger | log | invoice | two_clocks
 
