@@ -36,6 +36,23 @@ test "rounding in a balance flags no row, and doesn't hide a large order" {
   expect find(rows, 0.4, :count(1)).flagged() == [(11, 18.4768)]
 }
 
+test "each of two balances gets its own plane" {
+  report = find(with_balances().map(row => row + [row[0] - (row[2] - row[1])]), 0.25)
+  expect report.planes.map(plane => plane.equation(["goods", "shipping", "total", "a", "b"]))
+    == ["total = goods + shipping", "a = 0", "b = 0"]
+  expect report.flagged() == [(11, 26.4596)]
+}
+
+test "a row with gaps has its balance's rounding cleared, but not a real balance" {
+  rows = samples.with_gaps(with_balances())
+    + [[none, none, none, 7e-15], [none, none, none, 0.0005], [40.0, 5.0, 45.0, none]]
+  report = find_with_gaps(rows, 0.25)
+  expect report.flagged() == [(11, 26.4596), (13, F64.infinity())]
+  expect report.distances[12] == 0.0 and report.distances[14].round_to(4) == 0.3034
+  expect report.estimates.map(each => (each.row, each.column, each.value.round_to(4)))
+    == [(12, 0, 35.0111), (12, 1, 4.9222), (12, 2, 39.9333), (14, 3, 0.0)]
+}
+
 test "a balance of a cent still counts" {
   var rows = with_balances()
   rows[6][3] = 0.01

@@ -104,6 +104,61 @@ test "and so is one that breaks an equation which comes from combining planes" {
   expect bad.outliers[0].rounded_suspects() == [(3, 1.0217, 115.0), (2, 1.0703, 111.0)]
 }
 
+test "a column's units and sign change only the values that are expected in it" {
+  (factor, expected) = each((1.0, 24.8158), (-1000.0, -24815.7895))
+  odd: List<List<F64>> = [[25.0, 18.0, 25.0], [25.0, 18.0, 25.0], [25.0, 18.0, gap]]
+  var rows = floats(scores) + odd
+  for edit row in rows { row[1] *= factor }
+  report = find_with_gaps(with_gaps(rows), 0.2, :distance(3.0))
+  expect report.outliers.map(each => (each.row, each.distance.round_to(4)))
+    == [(9, 7.4697), (10, 7.4697), (11, 6.8254)]
+  expect report.rounded_estimates(11) == [(2, 21.8889)]
+  for outlier in report.outliers[..2] {
+    expect outlier.rounded_shares() == [(0, 0.6866), (2, 0.3134)]
+    expect outlier.rounded_suspects() == [(1, 1.1676, expected)]
+  }
+}
+
+test "beside identical rows, a row with gaps is flagged only if a value differs" {
+  rows = List<List<F64?>>.filled(4, [1.5, 2.0]) + [[1.5, none], [none, 3.0], [none, none]]
+  report = find_with_gaps(rows, 0.0, :count(0))
+  expect report.cutoff == 0.0
+  expect report.outliers.map(each => (each.row, each.distance)) == [(5, F64.infinity())]
+  expect report.outliers[0].rounded_suspects() == [(1, 0.0, 2.0)]
+  expect report.estimates.map(each => (each.row, each.column, each.value))
+    == [(4, 1, 2.0), (6, 0, 1.5), (6, 1, 2.0)]
+}
+
+test "a temperature in any one of three scales gives the other two" {
+  complete = [-5.0, 0.0, 4.0, 10.0, 13.0, 18.0, 21.0, 25.0, 31.0].map(
+    c => copy [c, (1.8 * c + 32.0).round_to(2), (c + 273.15).round_to(2)][..]
+  )
+  rows = complete + [[gap, 212.0, gap], [gap, 68.0, 293.15], [20.0, 86.0, 293.15]]
+  report = find_with_gaps(with_gaps(rows), 0.1, :distance(3.0))
+  expect report.planes.map(plane => plane.equation(["c", "f", "k"]))
+    == ["f = 1.8 * c + 32", "k = c + 273.15"]
+  expect report.outliers.map(each => (each.row, each.distance.round_to(4)))
+    == [(9, 5.7526), (11, F64.infinity())]
+  expect report.rounded_estimates(9) == [(0, 100.0), (2, 373.15)]
+  expect report.distances[10].round_to(4) == 0.4628 and report.rounded_estimates(10) == [(0, 20.0)]
+  expect report.outliers[1].rounded_suspects() == [(1, 0.4628, 68.0)]
+}
+
+test "rows with gaps add nothing to the bad share" {
+  rows = floats(scores)
+    + List<List<F64>>.filled(2, [1e37, 1e37, 1e37])
+    + List<List<F64>>.filled(10, [25.0, gap, 25.0])
+  expect find_with_gaps(with_gaps(rows), 0.1) fails :swamped
+
+  report = find_with_gaps(with_gaps(rows), 0.2)
+  expect report.core == [0, 1, 2, 3, 4, 5, 6, 7, 8]
+  expect report.outliers.map(each => each.row) == [9, 10]
+  for row in 11..21 {
+    expect report.distances[row].round_to(4) == 1.1676
+    expect report.rounded_estimates(row) == [(1, 24.8158)]
+  }
+}
+
 test "too few complete rows are refused, with the column that has the most gaps" {
   rows = with_gaps([
     [1.0, 2.0, 3.0],
