@@ -186,11 +186,7 @@ pub fn find(rows: [List<F64>], bad_share: F64, cutoff: Cutoff = :false_alarm_rat
   prove is_good  // Said here, before the fit, this saves a long search.
 
   best = refine.tightest(table, core_size)
-  calibration = Calibration {
-    row_count: rows.size,
-    core_size,
-    dimensions: best.shape.free_columns.size,
-  }
+  calibration = Calibration { row_count: rows.size, core_size, dimensions: best.shape.dimensions() }
 
   inflation = calibration.inflation()
   distances = best.squared_distances.map(square => (square / inflation).sqrt())
@@ -208,7 +204,7 @@ pub fn find(rows: [List<F64>], bad_share: F64, cutoff: Cutoff = :false_alarm_rat
     log_determinants: best.log_determinants,
   }
 
-  if not report.is_in_range(best.shape.free_columns) { fail :out_of_range }
+  if not report.is_in_range(best.shape.cholesky.free_columns) { fail :out_of_range }
   if report.is_swamped(table, best.shape) { fail :swamped }
 
   // A coefficient can underflow on its way to the table's units, which leaves a false equation.
@@ -351,7 +347,7 @@ spec fn calibration_of(table: Matrix, kept: [Int]) -> Calibration {
   Calibration {
     row_count: table.row_count,
     core_size: kept.size,
-    dimensions: Shape(table, kept).free_columns.size,
+    dimensions: Shape(table, kept).dimensions(),
   }
 }
 

@@ -78,7 +78,7 @@ fn refit(values: [List<F64>], report: Report, cutoff: Cutoff) -> (Fit, List<F64>
   calibration = Calibration {
     row_count: values.size,
     core_size: report.core.size,
-    dimensions: shape.free_columns.size,
+    dimensions: shape.dimensions(),
   }
 
   limits = cutoff.by_dimensions(calibration, report.cutoff)

@@ -11,7 +11,12 @@ pub fn of(shape: Shape, table: Matrix, row: Int) -> List<Contribution> {
   normals = shape.broken_normals(deviations)
   if not normals.is_empty() { return of_planes(normals, deviations) }
   scaled = direction(deviations)
-  of_distance(shape.moments, scaled, shape.apply_inverse(scaled), shape.inverse_variances)
+  of_distance(
+    shape.moments,
+    scaled,
+    shape.cholesky.apply_inverse(scaled),
+    shape.cholesky.inverse_variances,
+  )
 }
 
 // A squared distance is a sum with a term for each column, which is that column's Shapley value

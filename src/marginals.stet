@@ -23,7 +23,7 @@ pub type Marginals {
 }
 
 pub fn Marginals.new(shape: Shape, inflation: F64) -> Marginals {
-  axes = shape.whitened_axes()
+  axes = shape.cholesky.whitened_axes()
   weights = List.filled_by(axes.size, j => shape.constraints.map(each => each.normal[j]))
   Marginals {
     shape,
@@ -43,7 +43,7 @@ fn find_pin(shape: Shape, column: Int) -> Int? {
     .filter(
       k => noise.is_needed(
         planes[k].normal[column],
-        shape.inverse_variances[column],
+        shape.cholesky.inverse_variances[column],
         planes[k].rounding,
       )
     )

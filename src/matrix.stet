@@ -28,6 +28,9 @@ pub fn Matrix.clear_under(edit self, column: Int, limit: F64) {
   @cleared_under[column] = limit
 }
 
+// Turns one row into a block, which has a list for each column.
+pub fn as_block(row: [F64]) -> List<List<F64>> { row.map(value => List.filled(1, value)) }
+
 pub fn identity(size: Size) -> List<List<F64>> {
   List.filled_by(size, i => List.filled_by(size, j => if i == j { 1.0 } else { 0.0 }))
 }

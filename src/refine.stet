@@ -41,7 +41,8 @@ fn choose(candidates: [Refined]) -> Int {
   claim every other in candidates {
     if other.shape.is_tighter_than(candidates[result].shape) {
       any rival in candidates {
-        rival.shape.free_columns == other.shape.free_columns and rival.exposes(other)
+        rival.shape.cholesky.free_columns == other.shape.cholesky.free_columns
+          and rival.exposes(other)
       }
     }
   }
@@ -75,7 +76,7 @@ fn choose(candidates: [Refined]) -> Int {
 // with many columns that core has the least determinant. What gives it away is that a clean core
 // finds its rows far off, while it finds the clean core's rows near.
 fn Refined.exposes(self, other: Refined) -> Bool {
-  @shape.free_columns == other.shape.free_columns
+  @shape.is_comparable_to(other.shape)
     and @total_for(other.rows) > clump_ratio * other.total_for(@rows)
 }
 

@@ -1,5 +1,6 @@
 // The shape of a core: the planes that it lies in, if any, and its spread within them.
 import math
+import ./cholesky { Cholesky, LogVolume }
 import ./digits
 import ./matrix { Matrix, add_scaled, block_size }
 import ./moments { Moments }
@@ -15,19 +16,12 @@ const plane_margin = 16.0
 // Otherwise columns that are only correlated could pass for a plane.
 const max_carried_share = 1.0 / 256.0
 
-// A free column has some thickness. A NaN would compare as no tighter, and quietly end refinement.
-type LogVolume = F64 where it.is_finite()
-
 // Everything here is in the units of `moments`.
 pub type Shape {
   pub readonly moments: Moments,
-  // The columns that earlier columns don't determine. Each of the others has a constraint.
-  pub readonly free_columns: List<Int> = [],
+  pub readonly cholesky: Cholesky,
+  // One for each column that isn't free.
   pub readonly constraints: List<Constraint> = [],
-  // The rows of the Cholesky factor of the free columns' covariance, each up to its diagonal.
-  factor: List<List<F64>> = [],
-  // The diagonal of the inverse of that covariance, with 0 for a column that isn't free.
-  pub readonly inverse_variances: List<F64>,
 }
 
 // A plane through the mean. Its normal is 1 at `column`, and otherwise 0 outside the free columns,
@@ -69,21 +63,15 @@ fn Shape.fit(
   carried: [F64],
   stops_at_plane: Bool = false,
 ) -> Shape {
-  var shape = Shape { moments, inverse_variances: List.filled(rounding.size, 0.0) }
-  var basis = List<List<F64>>()
+  var shape = Shape { moments, cholesky: Cholesky(rounding.size) }
   for column in 0..table.columns.size {
-    (along, across) = split_by_basis(moments.root[column], basis)
-    thickness = matrix.length(across)
-    normal = shape.normal_for(column, along)
-    own = noise.in_sum(normal, rounding)
-    passed = min(noise.in_sum(normal, carried), max_carried_share * moments.spread(column))
-    if thickness > max(own, passed) {
-      shape.free_columns.push(column)
-      shape.factor.push(along + [thickness])
-      for j, weight in normal { shape.inverse_variances[j] += (weight / thickness).powi(2) }
-      basis.push(across.map(entry => entry / thickness))
+    split = shape.cholesky.split(moments, column)
+    own = noise.in_sum(split.normal, rounding)
+    passed = min(noise.in_sum(split.normal, carried), max_carried_share * moments.spread(column))
+    if split.thickness > max(own, passed) {
+      shape.cholesky.add(split)
     } else {
-      whole = Terms { column, normal, thickness, inverse_variances: copy shape.inverse_variances }
+      whole = Terms(split, shape.cholesky)
       shape.constraints.push(shape.plane_for(whole, own, passed, table))
       if stops_at_plane { break }
     }
@@ -119,6 +107,8 @@ fn Constraint.has_miss_over(self, least: F64, moments: Moments, table: Matrix) -
 pub fn Shape.is_flat(self) -> Bool { not @constraints.is_empty() }
 
 pub fn Shape.plane_count(self) -> Size { @constraints.size }
+
+pub fn Shape.dimensions(self) -> Size { @cholesky.free_columns.size }
 
 // Whether a column's plane has its tolerance from another plane's rounding.
 pub fn Shape.has_carried_noise(self, column: Int) -> Bool {
@@ -176,27 +166,26 @@ pub fn Shape.log_determinant(self) -> F64 {
   if @is_flat() { -F64.infinity() } else { @log_volume() }
 }
 
+// Spreads over different columns aren't compared, since the answer would depend on their units.
+pub fn Shape.is_comparable_to(self, other: Shape) -> Bool {
+  @cholesky.free_columns == other.cholesky.free_columns
+}
+
 // Flat cores all have a determinant of 0, so more planes win, and then less spread within them.
-// Volumes over different columns aren't compared, since the answer would depend on their units.
 pub fn Shape.is_tighter_than(self, other: Shape) -> Bool {
   claim if result { @is_flat() or @log_determinant() < other.log_determinant() }
   claim if @log_determinant() < other.log_determinant() {
-    result or (not @is_flat() and @free_columns != other.free_columns)
+    result or (not @is_flat() and not @is_comparable_to(other))
   }
 
   if @constraints.size != other.constraints.size {
     return @constraints.size > other.constraints.size
   }
 
-  @free_columns == other.free_columns and @log_volume() < other.log_volume()
+  @is_comparable_to(other) and @log_volume() < other.log_volume()
 }
 
-// Returns the log of the determinant of the free columns' covariance, in the table's own units.
-fn Shape.log_volume(self) -> LogVolume {
-  var total = 0.0
-  for k, column in @free_columns { total += @factor[k][k].ln() + @moments.units[column].ln() }
-  2.0 * total
-}
+fn Shape.log_volume(self) -> LogVolume { @cholesky.log_volume(@moments) }
 
 // Returns each row's squared Mahalanobis distance, which is infinite for a row that's off a plane.
 pub fn Shape.squared_distances(self, table: Matrix) -> List<F64> {
@@ -213,38 +202,13 @@ pub fn Shape.squared_distances(self, table: Matrix) -> List<F64> {
 
 // Returns the normals of the planes that a row is off, given its deviations from the mean.
 pub fn Shape.broken_normals(self, deviations: [F64]) -> List<List<F64>> {
-  block = as_block(deviations)
+  block = matrix.as_block(deviations)
   var within = [0.0]
-  if @is_flat() { @measure_within(block, edit within) }
+  if @is_flat() { @cholesky.measure(block, edit within) }
   @constraints.filter_map(constraint => {
     (gaps, sizes) = constraint.gaps(block)
     if constraint.holds(gaps[0].abs(), sizes[0], within[0]) { none } else { constraint.normal }
   })
-}
-
-// Multiplies a row's deviations by the inverse of the free columns' covariance.
-pub fn Shape.apply_inverse(self, deviations: [F64]) -> List<F64> {
-  var block = as_block(deviations)
-  @whiten(edit block)
-  @solve_transposed(@free_columns.map(column => block[column][0]))
-}
-
-// Returns what one unit of each column adds to a row's whitened deviations, whose squares add up to
-// its squared distance within the planes.
-pub fn Shape.whitened_axes(self) -> List<List<F64>> {
-  var block = matrix.identity(@moments.units.size)
-  @whiten(edit block)
-  List.filled_by(block.size, j => @free_columns.map(column => block[column][j]))
-}
-
-// Returns one row's whitened deviations.
-pub fn Shape.whitened(self, deviations: [F64]) -> List<F64> {
-  var whitened = List.filled(@free_columns.size, 0.0)
-  for k, column in @free_columns {
-    whitened[k] = (deviations[column] - math.dot(@factor[k][..k], whitened[..k])) / @factor[k][k]
-  }
-
-  whitened
 }
 
 // Adds a multiple of one plane to another. The sum has the rounding of all of its parts, and no
@@ -314,63 +278,15 @@ fn term(weight: F64, deviation: F64) -> F64 {
   if weight == 0.0 { 0.0 } else { weight * deviation }
 }
 
-fn as_block(row: [F64]) -> List<List<F64>> { row.map(value => List.filled(1, value)) }
-
 simd fn Shape.measure_block(self, take block: List<List<F64>>, edit distances: [F64]) {
   misses = @constraints.map(constraint => constraint.gaps(block))
-  @measure_within(block, edit distances)
+  @cholesky.measure(block, edit distances)
   for k, constraint in @constraints {
     (gaps, sizes) = misses[k]
     for i, edit distance in distances {
       if not constraint.holds(gaps[i].abs(), sizes[i], distance) { distance = F64.infinity() }
     }
   }
-}
-
-// Measures squared distances by the free columns alone, as if every row were on the planes.
-simd fn Shape.measure_within(self, take block: List<List<F64>>, edit distances: [F64]) {
-  @whiten(edit block)
-  for column in @free_columns {
-    for i, value in block[column] { distances[i] += value * value }
-  }
-
-  // The values are finite, so a NaN comes from a row so far out that its terms overflowed.
-  for edit distance in distances {
-    if distance.is_nan() { distance = F64.infinity() }
-  }
-}
-
-// Turns the free columns' deviations into ones that are uncorrelated and have variance 1.
-simd fn Shape.whiten(self, edit block: [List<F64>]) {
-  for k, column in @free_columns {
-    var values = replace(edit block[column], [])
-    for i in 0..k {
-      add_scaled(edit values, -@factor[k][i], block[@free_columns[i]])
-    }
-
-    thickness = @factor[k][k]
-    for edit value in values { value /= thickness }
-    block[column] = values
-  }
-}
-
-// Solves a system whose matrix is the factor's transpose. The answer has an entry for every column,
-// which is 0 unless that column is free.
-fn Shape.solve_transposed(self, take known: List<F64>) -> List<F64> {
-  var solution = List.filled(@moments.units.size, 0.0)
-  for k, column in reverse @free_columns {
-    solution[column] = known[k] / @factor[k][k]
-    add_scaled(edit known[..k], -solution[column], @factor[k][..k])
-  }
-
-  solution
-}
-
-// Returns the normal of the plane that best predicts a column from the free columns before it.
-fn Shape.normal_for(self, column: Int, along: [F64]) -> List<F64> {
-  var normal = @solve_transposed(along.map(amount => -amount))
-  normal[column] = 1.0
-  normal
 }
 
 // `error` is how much of the rounding may really be in the core.
@@ -445,20 +361,4 @@ fn Constraint.slack(self, size: F64, squared_distance: F64) -> F64 {
 fn rounding_of(moments: Moments, column: Int, row_count: Size) -> F64 {
   spread = moments.spread(column)
   precision * moments.mean[column].hypot(spread) + F64.epsilon() * F64(row_count).sqrt() * spread
-}
-
-// Returns a vector's coordinates along an orthonormal basis, and the part of it that's left over.
-fn split_by_basis(take vector: List<F64>, basis: [List<F64>]) -> (List<F64>, List<F64>) {
-  var along = List.filled(basis.size, 0.0)
-
-  // When little is left over, one pass doesn't leave it at right angles to the basis.
-  for _ in 0..2 {
-    for k, direction in basis {
-      amount = math.dot(direction, vector)
-      along[k] += amount
-      add_scaled(edit vector, -amount, direction)
-    }
-  }
-
-  (along, vector)
 }

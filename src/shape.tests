@@ -24,7 +24,7 @@ test "a plane is found, and only the rows that are off it are infinitely far" (s
   rows[29] = [far_along, 0.0, 0.1, 2.0 * far_along - 0.3 + 5.0]
 
   (shape, distances) = fit_first(rows, 20)
-  expect shape.free_columns == [0, 1, 2]
+  expect shape.cholesky.free_columns == [0, 1, 2]
   expect shape.planes()[0].constant.is_near(5.0, 1e-13)
   expect plain.are_near(shape.planes()[0].coefficients, [-2.0, 0.0, 3.0, 1.0], 1e-13)
   expect shape.planes()[0].coefficients[1] == 0.0
@@ -71,10 +71,4 @@ test "a row whose distance overflows is infinitely far" {
   var rows = samples.correlated(5, 20, 3, 0.9).map(row => row.map(value => value * 1e-3))
   rows.push(List.filled(3, F64.max_value()))
   expect fit_first(rows, 20).1[20] == F64.infinity()
-}
-
-test "what's left of a vector is at right angles to the basis, however little is left" {
-  basis: List<List<F64>> = [[2.0 / 7.0, 3.0 / 7.0, 6.0 / 7.0]]
-  (_, across) = split_by_basis([0.2, 0.3, 0.6 + 1e-13], basis)
-  expect math.dot(across, basis[0]).abs() <= 1e-14 * matrix.length(across)
 }

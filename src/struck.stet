@@ -99,7 +99,7 @@ pub fn Struck.fill(self, take row: List<F64>) -> Filled {
 
   // With a thin core, one pass leaves too much rounding.
   for _ in 0..2 {
-    filled.whitened = @shape.whitened(filled.deviations)
+    filled.whitened = @shape.cholesky.whitened(filled.deviations)
     for move in @moves {
       amount = -move.pull(filled) / move.pull_per_unit
       add_scaled(edit filled.whitened, amount, move.axis.whitened)

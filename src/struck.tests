@@ -29,7 +29,7 @@ fn refit_last(rows: [List<F64>], missing: [Int]) -> Measured {
   shape = Shape(table, samples.first_rows(rows.size - 1))
   Measured {
     square: shape.squared_distances(table)[rows.size - 1],
-    dimensions: shape.free_columns.size,
+    dimensions: shape.dimensions(),
     filled: [],
   }
 }

@@ -2,6 +2,7 @@
 //
 // Rounding gives every column some weight, and a column that's close to a real term takes a part of
 // that term's weight. So the others have to be fitted again without it.
+import ./cholesky { Cholesky, Split }
 import ./moments { Moments }
 import ./noise
 import ./remainder { Remainder }
@@ -12,6 +13,16 @@ const noise_margin = 4.0
 // A column in terms of earlier ones. `thickness` is what they leave unexplained, and
 // `inverse_variances` is 1 over the variance that each of them shares with no other.
 pub data Terms { column: Int, normal: List<F64>, thickness: F64, inverse_variances: List<F64> }
+
+// Starts with all of the free columns that a column was split by.
+pub fn Terms.new(split: Split, fitted: Cholesky) -> Terms {
+  Terms {
+    column: split.column,
+    normal: split.normal,
+    thickness: split.thickness,
+    inverse_variances: fitted.inverse_variances,
+  }
+}
 
 // Takes the rounding that the equation is allowed, and how much of that may really be there.
 pub fn Terms.trimmed(take self, moments: Moments, rounding: F64, error: F64) -> Terms {
