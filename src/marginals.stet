@@ -47,7 +47,7 @@ fn find_pin(shape: Shape, column: Int) -> Int? {
         planes[k].rounding,
       )
     )
-    .min_by(k => planes[k].tolerance() / planes[k].normal[column].abs())
+    .min_by(k => planes[k].tolerance / planes[k].normal[column].abs())
 }
 
 // Returns the row's distance without each column, and the value that it should have there. The
@@ -88,7 +88,7 @@ fn Marginals.nearest_by(
   var value = 0.0, leeway = 0.0
   if @pins[column] is some(pin) {
     value = -gaps[pin] / weights[pin]
-    leeway = @shape.constraints[pin].tolerance() / weights[pin].abs()
+    leeway = @shape.constraints[pin].tolerance / weights[pin].abs()
     add_scaled(edit whitened, value, axis)
   } else {
     // With a thin core, one pass leaves too much rounding.

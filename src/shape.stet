@@ -38,7 +38,8 @@ pub type Constraint {
   left_out: F64 = 0.0,
   // Whether the rounding comes from larger columns that aren't in the equation.
   is_carried: Bool = false,
-  widest_gap: F64 = 0.0,
+  // How far any row may miss the plane.
+  pub readonly tolerance: F64,
 }
 
 pub fn Shape.new(table: Matrix, rows: [Int]) -> Shape {
@@ -50,8 +51,12 @@ pub fn Shape.new(table: Matrix, rows: [Int]) -> Shape {
 
   // One plane's rounding can hide another plane, or bend it.
   shape = Shape.fit(table, moments, rounding, noise.carried(moments, rounding))
-  shape.measure_gaps(table, rows)
-  for edit constraint in shape.constraints { constraint.snap(moments) }
+  widest = shape.widest_misses(table, rows)
+  for k, edit constraint in shape.constraints {
+    constraint.widen_for(widest[k])
+    constraint.snap(moments, widest[k])
+  }
+
   shape
 }
 
@@ -84,9 +89,9 @@ fn Shape.fit(
 // by chance, or fit it with slightly wrong weights.
 fn Shape.plane_for(self, whole: Terms, own: F64, passed: F64, table: Matrix) -> Constraint {
   strict = @constraint_for(whole, own, noise.of_plane(own, whole.thickness))
-  if whole.thickness <= own and passed <= strict.tolerance() { return strict }
+  if whole.thickness <= own and passed <= strict.tolerance { return strict }
   loose = Constraint { ..@constraint_for(whole, passed, passed), is_carried: true }
-  is_noisy = whole.thickness > own or loose.has_miss_over(strict.tolerance(), @moments, table)
+  is_noisy = whole.thickness > own or loose.has_miss_over(strict.tolerance, @moments, table)
   if is_noisy { loose } else { strict }
 }
 
@@ -94,7 +99,7 @@ fn Shape.plane_for(self, whole: Terms, own: F64, passed: F64, table: Matrix) -> 
 // of arithmetic on the larger columns could explain.
 fn Constraint.has_miss_over(self, least: F64, moments: Moments, table: Matrix) -> Bool {
   var snapped = copy self
-  snapped.snap(moments)
+  snapped.snap(moments, widest_miss: 0.0)
   (written, unit) = (snapped.as_plane(moments), moments.units[@column])
   var misses = List.filled(table.row_count, -written.constant)
   for j, coefficient in written.coefficients {
@@ -125,8 +130,8 @@ pub fn Shape.planes(self) -> List<Plane> {
 // Takes the rounding out of the weights, so that it doesn't pass for a factor. That uses only part
 // of the room that the core's rows leave within the tolerance. Rows are then measured and filled in
 // by the very numbers that are reported.
-fn Constraint.snap(edit self, moments: Moments) {
-  room = @tolerance() - @widest_gap - @rounding
+fn Constraint.snap(edit self, moments: Moments, widest_miss: F64) {
+  room = @tolerance - widest_miss - @rounding
   per_term = room / 2.0 / F64(@normal.count(weight => weight != 0.0))
   for j, edit weight in @normal[..@column] {
     if weight == 0.0 { continue }
@@ -156,7 +161,7 @@ fn Constraint.as_plane(self, moments: Moments) -> Plane {
   // A column of one value has no rounding to take out.
   allowance = min(@rounding / 2.0, moments.reach[@column]) * unit
   constant = digits.shortest(math.dot(coefficients, moments.center()), allowance)
-  Plane { column: @column, coefficients, constant, tolerance: @tolerance() * unit }
+  Plane { column: @column, coefficients, constant, tolerance: @tolerance * unit }
 }
 
 // Returns the log of the covariance's determinant, which is minus infinity for a flat core.
@@ -221,21 +226,20 @@ pub fn Shape.combine(self, plane: Constraint, factor: F64, other: Constraint) ->
     doubt: 0.0,
     left_out: plane.left_out + factor.abs() * other.left_out,
     is_carried: false,
+    tolerance: 0.0,
   }
 
   add_scaled(edit sum.normal, factor, other.normal)
-  var tolerance = 0.0
   for part in @constraints {
     times = sum.multiple_of(part)
     if times == 0.0 { continue }
-    tolerance += times * part.tolerance()
+    sum.tolerance += times * part.tolerance
     sum.rounding += times * part.rounding
     sum.noise += times * part.noise
     sum.doubt += part.doubt
     sum.is_carried = sum.is_carried or part.is_carried
   }
 
-  sum.widest_gap = tolerance - 2.0 * sum.rounding
   for j in 0..sum.normal.size {
     if j == sum.column or sum.normal[j] == 0.0 { continue }
     spread = sum.normal[j].abs() * @moments.spread(j)
@@ -299,31 +303,30 @@ fn Shape.constraint_for(self, take whole: Terms, rounding: F64, error: F64) -> C
     }
   }
 
-  Constraint { column, normal, rounding, noise: error, doubt }
+  Constraint { column, normal, rounding, noise: error, doubt, tolerance: plane_margin * rounding }
 }
 
-fn Shape.measure_gaps(edit self, table: Matrix, core: [Int]) {
+// Returns the most that a core row misses each plane by.
+fn Shape.widest_misses(self, table: Matrix, core: [Int]) -> List<F64> {
+  var widest = List.filled(@constraints.size, 0.0)
   for rows in core.chunks(block_size) {
     block = @moments.deviations(table, rows)
-    for edit constraint in @constraints {
-      (gaps, _) = constraint.gaps(block)
-      for gap in gaps {
-        constraint.widest_gap = max(constraint.widest_gap, gap.abs())
-      }
+    for k, constraint in @constraints {
+      (misses, _) = constraint.gaps(block)
+      for miss in misses { widest[k] = max(widest[k], miss.abs()) }
     }
   }
 
   // The equations are for the values as they were given, before any were cleared.
   cleared = List.filled_by(@moments.units.size, j => table.cleared_under[j] / @moments.units[j])
-  for edit constraint in @constraints {
-    constraint.widest_gap += noise.in_sum(constraint.normal, cleared)
-  }
+  for k, constraint in @constraints { widest[k] += noise.in_sum(constraint.normal, cleared) }
+  widest
 }
 
 // Flatness is judged on average, so one row of a large core may miss by more than the margin. The
-// extra is for what `as_plane` rounds off, and for the caller's own arithmetic.
-pub fn Constraint.tolerance(self) -> F64 {
-  max(plane_margin * @rounding, @widest_gap + 2.0 * @rounding)
+// extra is for what's rounded off the written constant, and for the caller's own arithmetic.
+fn Constraint.widen_for(edit self, miss: F64) {
+  @tolerance = max(@tolerance, miss + 2.0 * @rounding)
 }
 
 // Returns how far each row of a block is from the plane, and the total size of that sum's terms.
@@ -341,11 +344,11 @@ simd fn Constraint.gaps(self, block: [List<F64>]) -> (List<F64>, List<F64>) {
 // Whether a row is on the plane. The written constant may be off the mean's by up to the rounding.
 // With the slack on the left, a row that overflowed gives a NaN, and so is off it.
 pub fn Constraint.holds(self, miss: F64, size: F64, squared_distance: F64) -> Bool {
-  miss - @slack(size, squared_distance) <= @tolerance() + @rounding
+  miss - @slack(size, squared_distance) <= @tolerance + @rounding
 }
 
 // Returns how much a row may miss by for rounding alone, given the size of its terms.
-pub fn Constraint.allowance(self, size: F64) -> F64 { @tolerance() + @slack(size, 0.0) }
+pub fn Constraint.allowance(self, size: F64) -> F64 { @tolerance + @slack(size, 0.0) }
 
 // Returns how much more a row may miss by for being far along the plane, given the size of its
 // terms. They have rounding of their own, and the core's noise may have tilted the plane.

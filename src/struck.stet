@@ -53,7 +53,7 @@ fn Struck.by(shape: Shape, missing: [Int], rank: fn(Constraint, F64) -> F64) -> 
 
 // Strikes out one more column, for a row that's near the center.
 pub fn Struck.without(take self, column: Int) -> Struck {
-  @strike(column, (plane, weight) => plane.tolerance() / weight.abs())
+  @strike(column, (plane, weight) => plane.tolerance / weight.abs())
   self
 }
 
