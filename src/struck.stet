@@ -3,15 +3,16 @@
 // Striking columns out of a covariance gives the same distance as giving the row the values there
 // that bring it nearest. So the one fit serves for any gaps, and for a flat core too.
 import math
+import ./combined { Combined }
 import ./matrix { add_scaled, add_scaled_sparse }
-import ./shape { Constraint, Shape }
+import ./shape { Shape }
 
 // A shape with some columns struck out. Everything here is in the units of its moments, and a row
 // is given by its deviations from the mean, with 0 in each struck column.
 pub type Struck {
   shape: read Shape,
   // The planes that still hold among the other columns.
-  planes: List<Constraint>,
+  planes: List<Combined>,
   // One for each struck column.
   moves: List<Move> = [],
 }
@@ -25,7 +26,7 @@ data Move {
   column: Int,
   axis: Filled,
   // The plane that says how far to move. If none does, the row moves to where it's nearest.
-  pin: Constraint?,
+  pin: Combined?,
   // What one unit of the move adds to `pull`.
   pull_per_unit: F64,
 }
@@ -33,18 +34,18 @@ data Move {
 // Of the planes that could fix a column, this uses the one that's most exact for the given row.
 pub fn Struck.new(shape: Shape, missing: [Int], row: [F64]) -> Struck {
   Struck.by(shape, missing, (plane, weight) => {
-    plane.allowance(shape.size_in_parts(plane, row)) / weight.abs()
+    plane.sum.allowance(plane.size_in_parts(row, shape)) / weight.abs()
   })
 }
 
 // This uses the earliest, which leaves the planes as a fit to the other columns would write them.
 // Each then gives one column in terms of earlier ones that no plane determines.
 pub fn Struck.as_written(shape: Shape, missing: [Int]) -> Struck {
-  Struck.by(shape, missing, (plane, _) => F64(plane.column))
+  Struck.by(shape, missing, (plane, _) => F64(plane.sum.column))
 }
 
-fn Struck.by(shape: Shape, missing: [Int], rank: fn(Constraint, F64) -> F64) -> Struck {
-  var struck = Struck { shape, planes: shape.constraints }
+fn Struck.by(shape: Shape, missing: [Int], rank: fn(Combined, F64) -> F64) -> Struck {
+  var struck = Struck { shape, planes: shape.constraints.map(plane => Combined(plane)) }
 
   // A plane's own column is its last. If that's missing, the plane is combined with no other.
   for column in reverse missing { struck.strike(column, rank) }
@@ -53,14 +54,14 @@ fn Struck.by(shape: Shape, missing: [Int], rank: fn(Constraint, F64) -> F64) -> 
 
 // Strikes out one more column, for a row that's near the center.
 pub fn Struck.without(take self, column: Int) -> Struck {
-  @strike(column, (plane, weight) => plane.tolerance / weight.abs())
+  @strike(column, (plane, weight) => plane.sum.tolerance / weight.abs())
   self
 }
 
 // `rank` takes a plane and the column's weight in it, and is least for the one to use.
-fn Struck.strike(edit self, column: Int, rank: fn(Constraint, F64) -> F64) {
+fn Struck.strike(edit self, column: Int, rank: fn(Combined, F64) -> F64) {
   axis = @axis(column)
-  weights = @planes.map(plane => plane.gap(axis.deviations))
+  weights = @planes.map(plane => plane.sum.gap(axis.deviations))
   inverse_variance = math.dot(axis.whitened, axis.whitened)
   best = List
     .filled_by(weights.size, k => Int(k))
@@ -76,7 +77,7 @@ fn Struck.strike(edit self, column: Int, rank: fn(Constraint, F64) -> F64) {
   pin = copy @planes[at]
   for k, weight in weights {
     if k == at or not @planes[k].fixes(weight, inverse_variance) { continue }
-    @planes[k] = @shape.combine(@planes[k], -weight / weights[at], pin)
+    @planes[k] = @planes[k].plus(-weight / weights[at], pin, @shape)
   }
 
   _ = @planes.remove(at)
@@ -113,7 +114,7 @@ pub fn Struck.fill(self, take row: List<F64>) -> Filled {
 // This is 0 once the move's column has its best value.
 fn Move.pull(self, row: Filled) -> F64 {
   if @pin is some(plane) {
-    plane.gap(row.deviations)
+    plane.sum.gap(row.deviations)
   } else {
     math.dot(row.whitened, @axis.whitened)
   }
@@ -129,7 +130,7 @@ pub fn Struck.squared_distance(self, row: [F64], filled: Filled) -> F64 {
 pub fn Struck.broken_normals(self, row: [F64]) -> List<List<F64>> {
   filled = @fill(row)
   square = @square_within(filled)
-  @planes.filter(plane => not @is_on(plane, row, filled, square)).map(plane => plane.normal)
+  @planes.filter(plane => not @is_on(plane, row, filled, square)).map(plane => plane.sum.normal)
 }
 
 // Multiplies a row by the inverse of the covariance of the columns that are left free. It also
@@ -159,8 +160,8 @@ fn Struck.square_within(self, filled: Filled) -> F64 {
 // A struck column's term is too slight to have fixed it, and may be all rounding, so the row can
 // meet the plane with or without those. The size of the terms leaves them out too, since a wild
 // value in another column makes the estimates wild, and that would excuse any miss.
-fn Struck.is_on(self, plane: Constraint, row: [F64], filled: Filled, square: F64) -> Bool {
-  size = @shape.size_in_parts(plane, row)
-  plane.holds(plane.gap(row).abs(), size, square)
-    or plane.holds(plane.gap(filled.deviations).abs(), size, square)
+fn Struck.is_on(self, plane: Combined, row: [F64], filled: Filled, square: F64) -> Bool {
+  size = plane.size_in_parts(row, @shape)
+  plane.sum.holds(plane.sum.gap(row).abs(), size, square)
+    or plane.sum.holds(plane.sum.gap(filled.deviations).abs(), size, square)
 }

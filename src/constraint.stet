@@ -1,0 +1,92 @@
+// A plane that a core lies in, and how far a row may miss it. This is the form that the fit works
+// with. written.stet turns it into the `Plane` that's reported.
+import math
+import ./matrix { add_scaled }
+import ./moments { Moments }
+import ./noise { precision }
+import ./terms { Terms }
+
+// A row has to miss a plane by this many times the rounding that a flat core may have. Otherwise a
+// core that was only just flat would put many good rows off its plane.
+const plane_margin = 16.0
+
+// A plane through the mean, in the units of the core's moments. As it's fitted, its normal is 1 at
+// `column`, and otherwise 0 outside the free columns.
+pub data Constraint {
+  column: Int,
+  normal: List<F64>,
+  rounding: F64,
+  // How much of that rounding may really be in the core, and the share of a weight that it leaves
+  // in doubt.
+  noise: F64,
+  doubt: F64,
+  // Whether the rounding comes from larger columns that aren't in the equation.
+  is_carried: Bool = false,
+  // How far any row may miss the plane.
+  tolerance: F64,
+}
+
+// `error` is how much of the rounding may really be in the core.
+pub fn Constraint.new(
+  take whole: Terms,
+  moments: Moments,
+  rounding: F64,
+  error: F64,
+) -> Constraint {
+  Terms { column, normal, inverse_variances, .. } = whole.trimmed(moments, rounding, error)
+  var doubt = 0.0
+  for j, weight in normal[..column] {
+    if weight != 0.0 {
+      doubt = max(doubt, error * inverse_variances[j].sqrt() / weight.abs())
+    }
+  }
+
+  Constraint { column, normal, rounding, noise: error, doubt, tolerance: plane_margin * rounding }
+}
+
+// Flatness is judged on average, so one row of a large core may miss by more than the margin. The
+// extra is for what's rounded off the written constant, and for the caller's own arithmetic.
+pub fn Constraint.widen_for(edit self, miss: F64) {
+  @tolerance = max(@tolerance, miss + 2.0 * @rounding)
+}
+
+// Returns how far one row is from the plane.
+pub fn Constraint.gap(self, deviations: [F64]) -> F64 {
+  math.sum_of_pairs(@normal, deviations, (weight, deviation) => term(weight, deviation))
+}
+
+// A column that isn't in an equation adds nothing, even if its deviation has overflowed.
+pub fn term(weight: F64, deviation: F64) -> F64 {
+  if weight == 0.0 { 0.0 } else { weight * deviation }
+}
+
+// Returns how far each row of a block is from the plane, and the total size of that sum's terms.
+pub simd fn Constraint.gaps(self, block: [List<F64>]) -> (List<F64>, List<F64>) {
+  var gaps = List.filled(block[0].size, 0.0), sizes = List.filled(block[0].size, 0.0)
+  for column, weight in @normal {
+    if weight == 0.0 { continue }
+    add_scaled(edit gaps, weight, block[column])
+    for i, deviation in block[column] { sizes[i] += (weight * deviation).abs() }
+  }
+
+  (gaps, sizes)
+}
+
+// Whether a row is on the plane. The written constant may be off the mean's by up to the rounding.
+// With the slack on the left, a row that overflowed gives a NaN, and so is off it.
+pub fn Constraint.holds(self, miss: F64, size: F64, squared_distance: F64) -> Bool {
+  miss - @slack(size, squared_distance) <= @tolerance + @rounding
+}
+
+// Returns how much a row may miss by for rounding alone, given the size of its terms.
+pub fn Constraint.allowance(self, size: F64) -> F64 { @tolerance + @slack(size, 0.0) }
+
+// Returns how much more a row may miss by for being far along the plane, given the size of its
+// terms. They have rounding of their own, and the core's noise may have tilted the plane.
+fn Constraint.slack(self, size: F64, squared_distance: F64) -> F64 {
+  own = plane_margin * precision * size
+
+  // A wild value in another column excuses nothing, unless the rounding may come from there.
+  most = if @is_carried { F64.max_value() } else { @doubt * size }
+  if most > own { max(own, min(most, @noise * squared_distance.sqrt())) } else { own }
+}
