@@ -11,6 +11,14 @@ pub const precision = 1e-14
 // earlier one, and an equation can't tell how to share a term between two of those.
 const thin_share = 1e-3
 
+// Returns each column's own rounding: that of its values, and that of summing over the core's rows.
+pub fn own(moments: Moments, row_count: Size) -> List<F64> {
+  List.filled_by(moments.units.size, column => {
+    spread = moments.spread(column)
+    precision * moments.mean[column].hypot(spread) + F64.epsilon() * F64(row_count).sqrt() * spread
+  })
+}
+
 // Returns the error in a weighted sum, given that of each column.
 pub fn in_sum(weights: [F64], errors: [F64]) -> F64 {
   math.sum_of_pairs(weights, errors, (weight, error) => weight.abs() * error)

@@ -1,90 +1,42 @@
 // The shape of a core: the planes that it lies in, if any, and its spread within them.
 import ./cholesky { Cholesky, LogVolume }
 import ./constraint { Constraint }
-import ./matrix { Matrix, add_scaled, block_size }
+import ./flat
+import ./matrix { Matrix, block_size }
 import ./moments { Moments }
-import ./noise { precision }
+import ./noise
 import ./plane { Plane }
-import ./terms { Terms }
 import ./written
-
-// Noise that's carried from another plane explains at most this share of a column's spread.
-// Otherwise columns that are only correlated could pass for a plane.
-const max_carried_share = 1.0 / 256.0
 
 // Everything here is in the units of `moments`.
 pub type Shape {
   pub readonly moments: Moments,
   pub readonly cholesky: Cholesky,
   // One for each column that isn't free.
-  pub readonly constraints: List<Constraint> = [],
+  pub readonly constraints: List<Constraint>,
 }
 
 pub fn Shape.new(table: Matrix, rows: [Int]) -> Shape {
   moments = Moments(table, rows)
-  rounding = List.filled_by(table.columns.size, j => rounding_of(moments, j, rows.size))
-  no_noise = List.filled(rounding.size, 0.0)
-  var shape = Shape.fit(table, moments, rounding, no_noise, stops_at_plane: true)
-  if not shape.is_flat() { return shape }
-
-  // One plane's rounding can hide another plane, or bend it.
-  shape = Shape.fit(table, moments, rounding, noise.carried(moments, rounding))
-  widest = shape.widest_misses(table, rows)
-  for k, edit constraint in shape.constraints {
-    constraint.widen_for(widest[k])
-    written.snap(edit constraint, moments, widest[k])
+  rounding = noise.own(moments, rows.size)
+  if factor_unless_flat(moments, rounding) is some(cholesky) {
+    return Shape { moments, cholesky, constraints: [] }
   }
 
-  shape
+  (cholesky, constraints) = flat.fit(table, rows, moments, rounding)
+  Shape { moments, cholesky, constraints }
 }
 
-// `rounding` is each column's own, and `carried` is what it may have from larger columns.
-fn Shape.fit(
-  table: Matrix,
-  moments: Moments,
-  rounding: [F64],
-  carried: [F64],
-  stops_at_plane: Bool = false,
-) -> Shape {
-  var shape = Shape { moments, cholesky: Cholesky(rounding.size) }
-  for column in 0..table.columns.size {
-    split = shape.cholesky.split(moments, column)
-    own = noise.in_sum(split.normal, rounding)
-    passed = min(noise.in_sum(split.normal, carried), max_carried_share * moments.spread(column))
-    if split.thickness > max(own, passed) {
-      shape.cholesky.add(split)
-    } else {
-      whole = Terms(split, shape.cholesky)
-      shape.constraints.push(shape.plane_for(whole, own, passed, table))
-      if stops_at_plane { break }
-    }
+// Returns none if earlier columns explain all of some column but for rounding.
+fn factor_unless_flat(moments: Moments, rounding: [F64]) -> Cholesky? {
+  var fitted = Cholesky(rounding.size)
+  for column in 0..rounding.size {
+    split = fitted.split(moments, column)
+    if split.thickness <= noise.in_sum(split.normal, rounding) { return none }
+    fitted.add(split)
   }
 
-  shape
-}
-
-// Carried noise is allowed for only if it shows. Every row is asked, since a core can be free of it
-// by chance, or fit it with slightly wrong weights.
-fn Shape.plane_for(self, whole: Terms, own: F64, passed: F64, table: Matrix) -> Constraint {
-  strict = Constraint(whole, @moments, own, noise.of_plane(own, whole.thickness))
-  if whole.thickness <= own and passed <= strict.tolerance { return strict }
-  loose = Constraint { ..Constraint(whole, @moments, passed, passed), is_carried: true }
-  is_noisy = whole.thickness > own or has_miss_over(loose, strict.tolerance, @moments, table)
-  if is_noisy { loose } else { strict }
-}
-
-// Whether a row misses the written equation by more than `least`, but by no more than a few steps
-// of arithmetic on the larger columns could explain.
-fn has_miss_over(loose: Constraint, least: F64, moments: Moments, table: Matrix) -> Bool {
-  var snapped = copy loose
-  written.snap(edit snapped, moments, widest_miss: 0.0)
-  (plane, unit) = (written.as_plane(snapped, moments), moments.units[loose.column])
-  var misses = List.filled(table.row_count, -plane.constant)
-  for j, coefficient in plane.coefficients {
-    if coefficient != 0.0 { add_scaled(edit misses, coefficient, table.columns[j]) }
-  }
-
-  misses.any(miss => least * unit < miss.abs() <= 2.0 * loose.rounding * unit)
+  fitted
 }
 
 pub fn Shape.is_flat(self) -> Bool { not @constraints.is_empty() }
@@ -146,17 +98,6 @@ pub fn Shape.squared_distances(self, table: Matrix) -> List<F64> {
   distances
 }
 
-// Returns the normals of the planes that a row is off, given its deviations from the mean.
-pub fn Shape.broken_normals(self, deviations: [F64]) -> List<List<F64>> {
-  block = matrix.as_block(deviations)
-  var within = [0.0]
-  if @is_flat() { @cholesky.measure(block, edit within) }
-  @constraints.filter_map(constraint => {
-    (gaps, sizes) = constraint.gaps(block)
-    if constraint.holds(gaps[0].abs(), sizes[0], within[0]) { none } else { constraint.normal }
-  })
-}
-
 simd fn Shape.measure_block(self, take block: List<List<F64>>, edit distances: [F64]) {
   misses = @constraints.map(constraint => constraint.gaps(block))
   @cholesky.measure(block, edit distances)
@@ -168,25 +109,13 @@ simd fn Shape.measure_block(self, take block: List<List<F64>>, edit distances: [
   }
 }
 
-// Returns the most that a core row misses each plane by.
-fn Shape.widest_misses(self, table: Matrix, core: [Int]) -> List<F64> {
-  var widest = List.filled(@constraints.size, 0.0)
-  for rows in core.chunks(block_size) {
-    block = @moments.deviations(table, rows)
-    for k, constraint in @constraints {
-      (misses, _) = constraint.gaps(block)
-      for miss in misses { widest[k] = max(widest[k], miss.abs()) }
-    }
-  }
-
-  // The equations are for the values as they were given, before any were cleared.
-  cleared = List.filled_by(@moments.units.size, j => table.cleared_under[j] / @moments.units[j])
-  for k, constraint in @constraints { widest[k] += noise.in_sum(constraint.normal, cleared) }
-  widest
-}
-
-// Returns the typical error in a column: that of its values, and that of summing over the rows.
-fn rounding_of(moments: Moments, column: Int, row_count: Size) -> F64 {
-  spread = moments.spread(column)
-  precision * moments.mean[column].hypot(spread) + F64.epsilon() * F64(row_count).sqrt() * spread
+// Returns the normals of the planes that a row is off, given its deviations from the mean.
+pub fn Shape.broken_normals(self, deviations: [F64]) -> List<List<F64>> {
+  block = matrix.as_block(deviations)
+  var within = [0.0]
+  if @is_flat() { @cholesky.measure(block, edit within) }
+  @constraints.filter_map(constraint => {
+    (gaps, sizes) = constraint.gaps(block)
+    if constraint.holds(gaps[0].abs(), sizes[0], within[0]) { none } else { constraint.normal }
+  })
 }
