@@ -50,8 +50,8 @@ pub fn Constraint.widen_for(edit self, miss: F64) {
   @tolerance = max(@tolerance, miss + 2.0 * @rounding)
 }
 
-// Returns how far one row is from the plane.
-pub fn Constraint.gap(self, deviations: [F64]) -> F64 {
+// Returns how far one row misses the plane, with a sign for the side that it's on.
+pub fn Constraint.miss(self, deviations: [F64]) -> F64 {
   math.sum_of_pairs(@normal, deviations, (weight, deviation) => term(weight, deviation))
 }
 
@@ -60,16 +60,16 @@ pub fn term(weight: F64, deviation: F64) -> F64 {
   if weight == 0.0 { 0.0 } else { weight * deviation }
 }
 
-// Returns how far each row of a block is from the plane, and the total size of that sum's terms.
-pub simd fn Constraint.gaps(self, block: [List<F64>]) -> (List<F64>, List<F64>) {
-  var gaps = List.filled(block[0].size, 0.0), sizes = List.filled(block[0].size, 0.0)
+// Returns the miss of each row in a block, and the total size of that row's terms.
+pub simd fn Constraint.misses(self, block: [List<F64>]) -> (List<F64>, List<F64>) {
+  var misses = List.filled(block[0].size, 0.0), sizes = List.filled(block[0].size, 0.0)
   for column, weight in @normal {
     if weight == 0.0 { continue }
-    add_scaled(edit gaps, weight, block[column])
+    add_scaled(edit misses, weight, block[column])
     for i, deviation in block[column] { sizes[i] += (weight * deviation).abs() }
   }
 
-  (gaps, sizes)
+  (misses, sizes)
 }
 
 // Whether a row is on the plane. The written constant may be off the mean's by up to the rounding.

@@ -72,7 +72,7 @@ fn widest_misses(planes: [Constraint], moments: Moments, table: Matrix, core: [I
   for rows in core.chunks(block_size) {
     block = moments.deviations(table, rows)
     for k, plane in planes {
-      (misses, _) = plane.gaps(block)
+      (misses, _) = plane.misses(block)
       for miss in misses { widest[k] = max(widest[k], miss.abs()) }
     }
   }

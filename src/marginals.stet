@@ -70,24 +70,24 @@ data Nearest { square: F64, deviation: F64 }
 fn Marginals.nearest(self, table: Matrix, row: Int) -> List<Nearest> {
   deviations = @shape.moments.deviations(table, [row]).flatten()
   var whitened = sums_of_others(@axes, deviations)
-  gaps = sums_of_others(@weights, deviations)
+  misses = sums_of_others(@weights, deviations)
   sizes = sums_of_others(@weight_sizes, deviations.map(deviation => deviation.abs()))
-  List.filled_by(table.columns.size, j => @nearest_by(j, edit whitened[j], gaps[j], sizes[j]))
+  List.filled_by(table.columns.size, j => @nearest_by(j, edit whitened[j], misses[j], sizes[j]))
 }
 
-// Takes what the other columns add up to: the whitened deviations, and each plane's gap and the
+// Takes what the other columns add up to: the whitened deviations, and each plane's miss and the
 // size of its terms.
 fn Marginals.nearest_by(
   self,
   column: Int,
   edit whitened: [F64],
-  gaps: [F64],
+  misses: [F64],
   sizes: [F64],
 ) -> Nearest {
   (axis, weights) = (@axes[column][..], @weights[column][..])
   var value = 0.0, leeway = 0.0
   if @pins[column] is some(pin) {
-    value = -gaps[pin] / weights[pin]
+    value = -misses[pin] / weights[pin]
     leeway = @shape.constraints[pin].tolerance / weights[pin].abs()
     add_scaled(edit whitened, value, axis)
   } else {
@@ -105,7 +105,7 @@ fn Marginals.nearest_by(
   if square.is_nan() { return unreachable }
   for k, constraint in @shape.constraints {
     term = weights[k] * value
-    miss = (gaps[k] + term).abs() - weights[k].abs() * leeway
+    miss = (misses[k] + term).abs() - weights[k].abs() * leeway
     if not constraint.holds(miss, sizes[k] + term.abs(), square) { return unreachable }
   }
 

@@ -83,8 +83,8 @@ pub fn Moments.covariance(self, factor: F64) -> List<List<F64>> {
 fn reach_from(origin: F64, values: [F64]) -> F64 {
   var largest = 0.0
   for value in values {
-    gap = (value - origin).abs()
-    if gap > largest { largest = gap }
+    difference = (value - origin).abs()
+    if difference > largest { largest = difference }
   }
 
   largest

@@ -115,19 +115,20 @@ pub fn size_of_terms(coefficients: [F64], rows: [List<F64>]) -> F64 {
 }
 
 // Returns the rows that are over 1,000 times as far from the columns' medians as a core has to
-// reach. A column that a core could share goes by its least gap, counting the median's from 0.
+// reach. A column that a core could share goes by its least difference, counting the median's
+// from 0.
 pub fn wild_rows(rows: [List<F64>], core_size: Int) -> List<Int> {
   var sizes = List.filled(rows.size, 0.0)
   for j in 0..rows[0].size {
     values = rows.map(row => row[j]).sorted_by(value => value)
     median = (values[(rows.size - 1) / 2] + values[rows.size / 2]) / 2.0
-    gaps = rows.map(row => (row[j] - median).abs())
-    var unit = gaps.sorted_by(gap => gap)[core_size - 1]
+    differences = rows.map(row => (row[j] - median).abs())
+    var unit = differences.sorted_by(difference => difference)[core_size - 1]
     if unit == 0.0 {
-      unit = (gaps + [median.abs()]).filter(gap => gap > 0.0).min() else 1.0
+      unit = (differences + [median.abs()]).filter(difference => difference > 0.0).min() else 1.0
     }
 
-    for row, gap in gaps { sizes[row] = max(sizes[row], gap / unit) }
+    for row, difference in differences { sizes[row] = max(sizes[row], difference / unit) }
   }
 
   reach = sizes.sorted_by(size => size)[core_size - 1]

@@ -64,21 +64,24 @@ pub fn is_swamped(plane: Plane, table: Matrix, core: [Int]) -> Bool {
   for j, column in table.columns {
     if plane.coefficients[j] == 0.0 { continue }
     terms = core.map(row => plane.coefficients[j] * column[row])
-    size = typical_gap(0.0, terms)
+    size = typical_difference(0.0, terms)
     typical_size += size
 
-    // In a column of one value and some fill values, the only gaps are those of the fill values.
-    typical_spread += min(size, typical_gap(robust.median(terms), terms))
+    // In a column of one value and some fill values, only the fill values differ from the median.
+    typical_spread += min(size, typical_difference(robust.median(terms), terms))
   }
 
   plane.tolerance > 0.1 * typical_spread
     and relative_miss(plane, table, core, typical_size) > negligible
 }
 
-// Returns the median gap between an origin and the values that differ from it, or 0 if none do.
-fn typical_gap(origin: F64, values: [F64]) -> F64 {
-  gaps = values.map(value => (value - origin).abs()).filter(gap => gap > negligible * origin.abs())
-  if gaps.is_empty() { 0.0 } else { robust.median(gaps) }
+// Returns the median difference between an origin and the values that differ from it, or 0 if none
+// do.
+fn typical_difference(origin: F64, values: [F64]) -> F64 {
+  differences = values
+    .map(value => (value - origin).abs())
+    .filter(difference => difference > negligible * origin.abs())
+  if differences.is_empty() { 0.0 } else { robust.median(differences) }
 }
 
 // Returns the root mean square of the core's misses, each over the size of its own row's terms. A

@@ -99,12 +99,12 @@ pub fn Shape.squared_distances(self, table: Matrix) -> List<F64> {
 }
 
 simd fn Shape.measure_block(self, take block: List<List<F64>>, edit distances: [F64]) {
-  misses = @constraints.map(constraint => constraint.gaps(block))
+  by_plane = @constraints.map(constraint => constraint.misses(block))
   @cholesky.measure(block, edit distances)
   for k, constraint in @constraints {
-    (gaps, sizes) = misses[k]
+    (misses, sizes) = by_plane[k]
     for i, edit distance in distances {
-      if not constraint.holds(gaps[i].abs(), sizes[i], distance) { distance = F64.infinity() }
+      if not constraint.holds(misses[i].abs(), sizes[i], distance) { distance = F64.infinity() }
     }
   }
 }
@@ -115,7 +115,7 @@ pub fn Shape.broken_normals(self, deviations: [F64]) -> List<List<F64>> {
   var within = [0.0]
   if @is_flat() { @cholesky.measure(block, edit within) }
   @constraints.filter_map(constraint => {
-    (gaps, sizes) = constraint.gaps(block)
-    if constraint.holds(gaps[0].abs(), sizes[0], within[0]) { none } else { constraint.normal }
+    (misses, sizes) = constraint.misses(block)
+    if constraint.holds(misses[0].abs(), sizes[0], within[0]) { none } else { constraint.normal }
   })
 }

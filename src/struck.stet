@@ -61,7 +61,7 @@ pub fn Struck.without(take self, column: Int) -> Struck {
 // `rank` takes a plane and the column's weight in it, and is least for the one to use.
 fn Struck.strike(edit self, column: Int, rank: fn(Combined, F64) -> F64) {
   axis = @axis(column)
-  weights = @planes.map(plane => plane.sum.gap(axis.deviations))
+  weights = @planes.map(plane => plane.sum.miss(axis.deviations))
   inverse_variance = math.dot(axis.whitened, axis.whitened)
   best = List
     .filled_by(weights.size, k => Int(k))
@@ -114,7 +114,7 @@ pub fn Struck.fill(self, take row: List<F64>) -> Filled {
 // This is 0 once the move's column has its best value.
 fn Move.pull(self, row: Filled) -> F64 {
   if @pin is some(plane) {
-    plane.sum.gap(row.deviations)
+    plane.sum.miss(row.deviations)
   } else {
     math.dot(row.whitened, @axis.whitened)
   }
@@ -162,6 +162,6 @@ fn Struck.square_within(self, filled: Filled) -> F64 {
 // value in another column makes the estimates wild, and that would excuse any miss.
 fn Struck.is_on(self, plane: Combined, row: [F64], filled: Filled, square: F64) -> Bool {
   size = plane.size_in_parts(row, @shape)
-  plane.sum.holds(plane.sum.gap(row).abs(), size, square)
-    or plane.sum.holds(plane.sum.gap(filled.deviations).abs(), size, square)
+  plane.sum.holds(plane.sum.miss(row).abs(), size, square)
+    or plane.sum.holds(plane.sum.miss(filled.deviations).abs(), size, square)
 }

@@ -74,24 +74,27 @@ pub fn guess(table: Matrix, count: Size) -> List<F64> {
 // `is_shared` says that a whole core could have the center as its value.
 data Scale { center: F64, unit: F64, is_shared: Bool }
 
-fn Scale.size_of(self, value: F64) -> F64 { half_gap(value, @center) / @unit }
+fn Scale.size_of(self, value: F64) -> F64 { half_difference(value, @center) / @unit }
 
 // The unit is how far a core has to reach from the median. A median deviation wouldn't do, since
 // it's only rounding if just over half of the values agree, and all of the others would then look
 // wild.
 fn scale_of(column: [F64], count: Size) -> Scale {
   center = robust.median(column)
-  gaps = column.map(value => half_gap(value, center))
-  needed = reach(gaps, count)
+  differences = column.map(value => half_difference(value, center))
+  needed = reach(differences, count)
   if needed > 0.0 { return Scale { center, unit: needed, is_shared: false } }
 
-  // Every gap may be a fill value's, so the center's own gap from 0 counts as one.
-  least_gap = (gaps + [half_gap(center, 0.0)]).filter(gap => gap > 0.0).min() else 1.0
-  Scale { center, unit: least_gap, is_shared: true }
+  // Every difference may be a fill value's, so the center's own difference from 0 counts as one.
+  least = (differences + [half_difference(center, 0.0)])
+      .filter(difference => difference > 0.0)
+      .min()
+    else 1.0
+  Scale { center, unit: least, is_shared: true }
 }
 
 // Halves can't overflow.
-fn half_gap(a: F64, b: F64) -> F64 { (a / 2.0 - b / 2.0).abs() }
+fn half_difference(a: F64, b: F64) -> F64 { (a / 2.0 - b / 2.0).abs() }
 
 // Returns the least limit that `count` of the sizes are within.
 fn reach(take sizes: List<F64>, count: Size) -> F64 {

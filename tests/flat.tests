@@ -4,7 +4,7 @@ import random
 import ../src/plain
 import ../src/samples
 
-fn gap(plane: Plane, row: [F64]) -> F64 {
+fn miss(plane: Plane, row: [F64]) -> F64 {
   (
     plain.total(List.filled_by(row.size, j => plane.coefficients[j] * row[j])) - plane.constant
   ).abs()
@@ -30,7 +30,7 @@ test "core rows obey an equation to 14 digits, and its tolerance is about 13" (s
   expect report.planes.any(plane => plane.column == width)
   for plane in report.planes {
     size = plain.size_of_terms(plane.coefficients, kept)
-    expect plain.total(kept.map(row => gap(plane, row))) / F64(kept.size) <= 1e-14 * size
+    expect plain.total(kept.map(row => miss(plane, row))) / F64(kept.size) <= 1e-14 * size
     expect 1e-13 * size <= plane.tolerance <= 2e-13 * size
     expect plane.coefficients[plane.column] == 1.0
     expect plane.coefficients[plane.column + 1..].all(coefficient => coefficient == 0.0)
@@ -92,7 +92,7 @@ test "a plane is found beyond a repeated column and a nearly repeated one" (seed
 
   report = find(rows, 0.0)
   expect report.planes.map(plane => plane.column) == [1, 4]
-  expect report.planes.all(plane => rows.all(row => gap(plane, row) < 1e-12))
+  expect report.planes.all(plane => rows.all(row => miss(plane, row) < 1e-12))
 }
 
 test "a constant column and a repeated one change no distance" {
@@ -135,7 +135,7 @@ test "in small tables full of ties, a core has just the planes of exact arithmet
   expect report.planes.size == width - exact_dimensions(report.core.map(row => whole[row]))
   expect report.core.all(row => report.distances[row].is_finite())
   for row, values in rows {
-    is_on_planes = report.planes.all(plane => gap(plane, values) <= plane.tolerance)
+    is_on_planes = report.planes.all(plane => miss(plane, values) <= plane.tolerance)
     expect report.distances[row].is_finite() == is_on_planes
   }
 }

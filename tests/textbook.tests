@@ -99,7 +99,7 @@ test "and in a table whose center is 35,000 times its spread" {
   expect report.distances[0].powi(2).is_near(1.0 / 18.0, 1e-12)
 }
 
-// The gaps widen so gently that the core, which starts around the median, creeps down to row 0.
+// The spacing widens so gently that the core, which starts around the median, creeps down to row 0.
 test "a refinement of over 80 steps runs to its end, and reports each determinant on the way" {
   rows = List.filled_by(400, row => List.filled(1, F64(row).pow(1.05)))
   median = (rows[199][0] + rows[200][0]) / 2.0
