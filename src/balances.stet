@@ -2,7 +2,7 @@
 // `total - (goods + shipping)`. Nothing in such a column says that 7e-15 is small, so its values
 // are set beside the others in their rows.
 import ./matrix { Matrix }
-import ./noise { precision }
+import ./rounding { precision }
 
 // Rounding is always under this, so a cent or a yes counts beside values of any size.
 const least_real = 0.001

@@ -2,7 +2,7 @@
 import math
 import ./constraint { Constraint, term }
 import ./matrix { add_scaled }
-import ./noise
+import ./rounding
 import ./shape { Shape }
 
 // A sum of multiples of a shape's planes.
@@ -25,25 +25,33 @@ pub fn Combined.plus(self, factor: F64, other: Combined, shape: Shape) -> Combin
   for j in 0..sum.normal.size {
     if j == sum.column or sum.normal[j] == 0.0 { continue }
     spread = sum.normal[j].abs() * shape.moments.spread(j)
-    if spread <= sum.rounding {
+    if spread <= sum.allowed_rounding {
       sum.normal[j] = 0.0
       left_out += spread
     }
   }
 
-  sum.noise += left_out  // Leaving a term out tilts the plane.
+  sum.likely_rounding += left_out  // Leaving a term out tilts the plane.
   Combined { sum, left_out }
 }
 
 // Gives a normal the rounding and the tolerance of the planes that it's a sum of.
 fn from_parts(column: Int, take normal: List<F64>, shape: Shape) -> Constraint {
-  var sum = Constraint { column, normal, rounding: 0.0, noise: 0.0, doubt: 0.0, tolerance: 0.0 }
+  var sum = Constraint {
+    column,
+    normal,
+    allowed_rounding: 0.0,
+    likely_rounding: 0.0,
+    doubt: 0.0,
+    tolerance: 0.0,
+  }
+
   for part in shape.constraints {
     times = multiple_of(part, sum)
     if times == 0.0 { continue }
     sum.tolerance += times * part.tolerance
-    sum.rounding += times * part.rounding
-    sum.noise += times * part.noise
+    sum.allowed_rounding += times * part.allowed_rounding
+    sum.likely_rounding += times * part.likely_rounding
     sum.doubt += part.doubt
     sum.is_carried = sum.is_carried or part.is_carried
   }
@@ -67,5 +75,5 @@ pub fn Combined.size_in_parts(self, deviations: [F64], shape: Shape) -> F64 {
 // Whether the plane says how far to go in a direction. A term that was left out may have canceled
 // one that was kept, which would then pass for a real one.
 pub fn Combined.fixes(self, weight: F64, inverse_variance: F64) -> Bool {
-  noise.is_needed(weight, inverse_variance, @sum.rounding + @left_out)
+  rounding.is_needed(weight, inverse_variance, @sum.allowed_rounding + @left_out)
 }

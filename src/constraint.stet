@@ -3,7 +3,7 @@
 import math
 import ./matrix { add_scaled }
 import ./moments { Moments }
-import ./noise { precision }
+import ./rounding { precision }
 import ./terms { Terms }
 
 // A row has to miss a plane by this many times the rounding that a flat core may have. Otherwise a
@@ -15,10 +15,10 @@ const plane_margin = 16.0
 pub data Constraint {
   column: Int,
   normal: List<F64>,
-  rounding: F64,
-  // How much of that rounding may really be in the core, and the share of a weight that it leaves
-  // in doubt.
-  noise: F64,
+  // rounding.stet says how these two differ.
+  allowed_rounding: F64,
+  likely_rounding: F64,
+  // The share of a weight that the likely rounding leaves in doubt.
   doubt: F64,
   // Whether the rounding comes from larger columns that aren't in the equation.
   is_carried: Bool = false,
@@ -26,28 +26,29 @@ pub data Constraint {
   tolerance: F64,
 }
 
-// `error` is how much of the rounding may really be in the core.
 pub fn Constraint.new(
   take whole: Terms,
   moments: Moments,
-  rounding: F64,
-  error: F64,
+  allowed_rounding: F64,
+  likely_rounding: F64,
 ) -> Constraint {
-  Terms { column, normal, inverse_variances, .. } = whole.trimmed(moments, rounding, error)
+  Terms { column, normal, inverse_variances, .. } =
+    whole.trimmed(moments, allowed_rounding, likely_rounding)
   var doubt = 0.0
   for j, weight in normal[..column] {
     if weight != 0.0 {
-      doubt = max(doubt, error * inverse_variances[j].sqrt() / weight.abs())
+      doubt = max(doubt, likely_rounding * inverse_variances[j].sqrt() / weight.abs())
     }
   }
 
-  Constraint { column, normal, rounding, noise: error, doubt, tolerance: plane_margin * rounding }
+  tolerance = plane_margin * allowed_rounding
+  Constraint { column, normal, allowed_rounding, likely_rounding, doubt, tolerance }
 }
 
 // Flatness is judged on average, so one row of a large core may miss by more than the margin. The
 // extra is for what's rounded off the written constant, and for the caller's own arithmetic.
 pub fn Constraint.widen_for(edit self, miss: F64) {
-  @tolerance = max(@tolerance, miss + 2.0 * @rounding)
+  @tolerance = max(@tolerance, miss + 2.0 * @allowed_rounding)
 }
 
 // Returns how far one row misses the plane, with a sign for the side that it's on.
@@ -75,18 +76,22 @@ pub simd fn Constraint.misses(self, block: [List<F64>]) -> (List<F64>, List<F64>
 // Whether a row is on the plane. The written constant may be off the mean's by up to the rounding.
 // With the slack on the left, a row that overflowed gives a NaN, and so is off it.
 pub fn Constraint.holds(self, miss: F64, size: F64, squared_distance: F64) -> Bool {
-  miss - @slack(size, squared_distance) <= @tolerance + @rounding
+  miss - @slack(size, squared_distance) <= @tolerance + @allowed_rounding
 }
 
 // Returns how much a row may miss by for rounding alone, given the size of its terms.
 pub fn Constraint.allowance(self, size: F64) -> F64 { @tolerance + @slack(size, 0.0) }
 
 // Returns how much more a row may miss by for being far along the plane, given the size of its
-// terms. They have rounding of their own, and the core's noise may have tilted the plane.
+// terms. They have rounding of their own, and the core's rounding may have tilted the plane.
 fn Constraint.slack(self, size: F64, squared_distance: F64) -> F64 {
   own = plane_margin * precision * size
 
   // A wild value in another column excuses nothing, unless the rounding may come from there.
   most = if @is_carried { F64.max_value() } else { @doubt * size }
-  if most > own { max(own, min(most, @noise * squared_distance.sqrt())) } else { own }
+  if most > own {
+    max(own, min(most, @likely_rounding * squared_distance.sqrt()))
+  } else {
+    own
+  }
 }

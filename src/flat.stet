@@ -3,33 +3,30 @@ import ./cholesky { Cholesky }
 import ./constraint { Constraint }
 import ./matrix { Matrix, add_scaled, block_size }
 import ./moments { Moments }
-import ./noise
+import ./rounding
 import ./terms { Terms }
 import ./written
 
-// Noise that's carried from another plane explains at most this share of a column's spread.
+// Rounding that's carried from another plane explains at most this share of a column's spread.
 // Otherwise columns that are only correlated could pass for a plane.
-const max_carried_share = 1.0 / 256.0
+const max_share_of_spread = 1.0 / 256.0
 
-// Returns the factor of the core's free columns, and a plane for each other column. `rounding` is
-// each column's own.
-pub fn fit(
-  table: Matrix,
-  core: [Int],
-  moments: Moments,
-  rounding: [F64],
-) -> (Cholesky, List<Constraint>) {
+// Returns the factor of the core's free columns, and a plane for each other column.
+pub fn fit(table: Matrix, core: [Int], moments: Moments) -> (Cholesky, List<Constraint>) {
   // One plane's rounding can hide another plane, or bend it.
-  carried = noise.carried(moments, rounding)
-  var fitted = Cholesky(rounding.size), planes = List<Constraint>()
-  for column in 0..rounding.size {
+  own_by_column = rounding.own(moments, core.size)
+  carried_by_column = rounding.carried(moments, own_by_column)
+
+  var fitted = Cholesky(moments.units.size), planes = List<Constraint>()
+  for column in 0..moments.units.size {
     split = fitted.split(moments, column)
-    own = noise.in_sum(split.normal, rounding)
-    passed = min(noise.in_sum(split.normal, carried), max_carried_share * moments.spread(column))
-    if split.thickness > max(own, passed) {
+    own_rounding = rounding.in_sum(split.normal, own_by_column)
+    most = max_share_of_spread * moments.spread(column)
+    carried_rounding = min(rounding.in_sum(split.normal, carried_by_column), most)
+    if split.thickness > max(own_rounding, carried_rounding) {
       fitted.add(split)
     } else {
-      planes.push(plane_for(Terms(split, fitted), own, passed, moments, table))
+      planes.push(plane_for(Terms(split, fitted), own_rounding, carried_rounding, moments, table))
     }
   }
 
@@ -42,14 +39,22 @@ pub fn fit(
   (fitted, planes)
 }
 
-// Carried noise is allowed for only if it shows. Every row is asked, since a core can be free of it
-// by chance, or fit it with slightly wrong weights.
-fn plane_for(whole: Terms, own: F64, passed: F64, moments: Moments, table: Matrix) -> Constraint {
-  strict = Constraint(whole, moments, own, noise.of_plane(own, whole.thickness))
-  if whole.thickness <= own and passed <= strict.tolerance { return strict }
-  loose = Constraint { ..Constraint(whole, moments, passed, passed), is_carried: true }
-  is_noisy = whole.thickness > own or has_miss_over(loose, strict.tolerance, moments, table)
-  if is_noisy { loose } else { strict }
+// Carried rounding is allowed for only if it shows. Every row is asked, since a core can be free of
+// it by chance, or fit it with slightly wrong weights.
+fn plane_for(
+  whole: Terms,
+  own_rounding: F64,
+  carried_rounding: F64,
+  moments: Moments,
+  table: Matrix,
+) -> Constraint {
+  strict = Constraint(whole, moments, own_rounding, rounding.likely(own_rounding, whole.thickness))
+  if whole.thickness <= own_rounding and carried_rounding <= strict.tolerance { return strict }
+
+  var loose = Constraint(whole, moments, carried_rounding, likely_rounding: carried_rounding)
+  loose.is_carried = true
+  shows = whole.thickness > own_rounding or has_miss_over(loose, strict.tolerance, moments, table)
+  if shows { loose } else { strict }
 }
 
 // Whether a row misses the written equation by more than `least`, but by no more than a few steps
@@ -63,7 +68,7 @@ fn has_miss_over(loose: Constraint, least: F64, moments: Moments, table: Matrix)
     if coefficient != 0.0 { add_scaled(edit misses, coefficient, table.columns[j]) }
   }
 
-  misses.any(miss => least * unit < miss.abs() <= 2.0 * loose.rounding * unit)
+  misses.any(miss => least * unit < miss.abs() <= 2.0 * loose.allowed_rounding * unit)
 }
 
 // Returns the most that a core row misses each plane by.
@@ -79,6 +84,6 @@ fn widest_misses(planes: [Constraint], moments: Moments, table: Matrix, core: [I
 
   // The equations are for the values as they were given, before any were cleared.
   cleared = List.filled_by(moments.units.size, j => table.cleared_under[j] / moments.units[j])
-  for k, plane in planes { widest[k] += noise.in_sum(plane.normal, cleared) }
+  for k, plane in planes { widest[k] += rounding.in_sum(plane.normal, cleared) }
   widest
 }

@@ -4,7 +4,7 @@
 // that brings it nearest. So one fit serves for every column, and for a flat core too.
 import math
 import ./matrix { Matrix, add_scaled }
-import ./noise
+import ./rounding
 import ./shape { Shape }
 import ./suspects { Suspect }
 
@@ -41,10 +41,10 @@ fn find_pin(shape: Shape, column: Int) -> Int? {
   List
     .filled_by(planes.size, k => Int(k))
     .filter(
-      k => noise.is_needed(
+      k => rounding.is_needed(
         planes[k].normal[column],
         shape.cholesky.inverse_variances[column],
-        planes[k].rounding,
+        planes[k].allowed_rounding,
       )
     )
     .min_by(k => planes[k].tolerance / planes[k].normal[column].abs())

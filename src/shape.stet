@@ -4,7 +4,7 @@ import ./constraint { Constraint }
 import ./flat
 import ./matrix { Matrix, block_size }
 import ./moments { Moments }
-import ./noise
+import ./rounding
 import ./plane { Plane }
 import ./written
 
@@ -18,21 +18,21 @@ pub type Shape {
 
 pub fn Shape.new(table: Matrix, rows: [Int]) -> Shape {
   moments = Moments(table, rows)
-  rounding = noise.own(moments, rows.size)
-  if factor_unless_flat(moments, rounding) is some(cholesky) {
+  if factor_unless_flat(moments, rows.size) is some(cholesky) {
     return Shape { moments, cholesky, constraints: [] }
   }
 
-  (cholesky, constraints) = flat.fit(table, rows, moments, rounding)
+  (cholesky, constraints) = flat.fit(table, rows, moments)
   Shape { moments, cholesky, constraints }
 }
 
 // Returns none if earlier columns explain all of some column but for rounding.
-fn factor_unless_flat(moments: Moments, rounding: [F64]) -> Cholesky? {
-  var fitted = Cholesky(rounding.size)
-  for column in 0..rounding.size {
+fn factor_unless_flat(moments: Moments, row_count: Size) -> Cholesky? {
+  own_rounding = rounding.own(moments, row_count)
+  var fitted = Cholesky(moments.units.size)
+  for column in 0..moments.units.size {
     split = fitted.split(moments, column)
-    if split.thickness <= noise.in_sum(split.normal, rounding) { return none }
+    if split.thickness <= rounding.in_sum(split.normal, own_rounding) { return none }
     fitted.add(split)
   }
 

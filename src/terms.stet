@@ -4,11 +4,11 @@
 // that term's weight. So the others have to be fitted again without it.
 import ./cholesky { Cholesky, Split }
 import ./moments { Moments }
-import ./noise
+import ./rounding
 import ./remainder { Remainder }
 
-// A short core can show less noise than it has, so a term has to be this many times as large.
-const noise_margin = 4.0
+// A short core can show less rounding than it has, so a term has to be this many times as large.
+const term_margin = 4.0
 
 // A column in terms of earlier ones. `thickness` is what they leave unexplained, and
 // `inverse_variances` is 1 over the variance that each of them shares with no other.
@@ -24,21 +24,25 @@ pub fn Terms.new(split: Split, fitted: Cholesky) -> Terms {
   }
 }
 
-// Takes the rounding that the equation is allowed, and how much of that may really be there.
-pub fn Terms.trimmed(take self, moments: Moments, rounding: F64, error: F64) -> Terms {
-  least = min(rounding, noise_margin * error)
+pub fn Terms.trimmed(
+  take self,
+  moments: Moments,
+  allowed_rounding: F64,
+  likely_rounding: F64,
+) -> Terms {
+  least = min(allowed_rounding, term_margin * likely_rounding)
   loop {
     slight = @columns()
       .filter(j => {
-        @normal[j].abs() * moments.spread(j) <= rounding
-          or not noise.is_needed(@normal[j], @inverse_variances[j], least)
+        @normal[j].abs() * moments.spread(j) <= allowed_rounding
+          or not rounding.is_needed(@normal[j], @inverse_variances[j], least)
       })
       .sorted_by(j => @normal[j].abs() / @inverse_variances[j].sqrt())
     if slight.is_empty() { return self }
 
     // Two columns may each stand in for the other, and then the plane can't do without both.
     var count = slight.size, rest = @without(moments, slight)
-    while count > 1 and rest.thickness > @thickness + rounding {
+    while count > 1 and rest.thickness > @thickness + allowed_rounding {
       count /= 2
       rest = @without(moments, slight[..count])
     }

@@ -9,7 +9,7 @@ import ./plane { Plane }
 // of the room that the core's rows leave within the tolerance. Rows are then measured and filled in
 // by the very numbers that are reported.
 pub fn snap(edit plane: Constraint, moments: Moments, widest_miss: F64) {
-  room = plane.tolerance - widest_miss - plane.rounding
+  room = plane.tolerance - widest_miss - plane.allowed_rounding
   per_term = room / 2.0 / F64(plane.normal.count(weight => weight != 0.0))
   for j, edit weight in plane.normal[..plane.column] {
     if weight == 0.0 { continue }
@@ -19,7 +19,7 @@ pub fn snap(edit plane: Constraint, moments: Moments, widest_miss: F64) {
 
     // The true factor may not be round after all, so this is one more tilt.
     shift = (factor / ratio - weight).abs()
-    plane.noise += shift * moments.spread(j)
+    plane.likely_rounding += shift * moments.spread(j)
     plane.doubt += shift / weight.abs()
     weight = factor / ratio
   }
@@ -37,7 +37,7 @@ pub fn as_plane(plane: Constraint, moments: Moments) -> Plane {
   })
 
   // A column of one value has no rounding to take out.
-  allowance = min(plane.rounding / 2.0, moments.reach[plane.column]) * unit
+  allowance = min(plane.allowed_rounding / 2.0, moments.reach[plane.column]) * unit
   constant = digits.shortest(math.dot(coefficients, moments.center()), allowance)
   Plane { column: plane.column, coefficients, constant, tolerance: plane.tolerance * unit }
 }

@@ -180,9 +180,9 @@ test "nor does one get in when the good rows are full of ties" (seed: u32) {
 
 test "nor when just over half of a column is 0, but for rounding" (seed: u32) {
   var rng = random.new(seed)
-  (noise, wild_count) = (F64(10).powi(-17 - rng.below(80)), 1 + rng.below(10))
+  (rounding, wild_count) = (F64(10).powi(-17 - rng.below(80)), 1 + rng.below(10))
   var rows = samples.correlated(seed, 40, 2 + rng.below(4), 0.7)
-  for edit row in rows[..24] { row[0] *= noise }
+  for edit row in rows[..24] { row[0] *= rounding }
   make_wild(edit rows[..wild_count], edit rng)
   expect find(rows, 0.25).core[0] >= wild_count
 }

@@ -141,9 +141,9 @@ test "an equation that's free of the times' rounding is still held to its own di
 
 test "a second clock that differs by more than the times' rounding gets no plane" (seed: u32) {
   var rng = random.new(seed)
-  (noise, at) = (F64(10).powi(-1 - rng.below(4)), rng.below(4))
+  (jitter, at) = (F64(10).powi(-1 - rng.below(4)), rng.below(4))
   var rows = steady_log().map(row => copy row[..3])
-  for edit row in rows { row.insert(at, row[1] + noise * rng.normal()) }
+  for edit row in rows { row.insert(at, row[1] + jitter * rng.normal()) }
   expect find(rows, 0.1).planes.size == 1
 }
 
