@@ -284,12 +284,12 @@ fn flag(
   cutoff: F64,
   table: Matrix,
   shape: Shape,
-  struck: Marginals,
+  marginals: Marginals,
 ) -> List<Outlier> {
   claim are_flagged_exactly(result, distances, List.filled(distances.size, cutoff))
   claim result.size == distances.count(each => each > cutoff)
   claim every each in result {
-    suspects.are_named_exactly(each.suspects, struck.candidates(table, each.row), cutoff)
+    suspects.are_named_exactly(each.suspects, marginals.candidates(table, each.row), cutoff)
   }
 
   far_rows = numbers_below(distances.size).filter(row => distances[row] > cutoff)
@@ -297,7 +297,7 @@ fn flag(
     row,
     distance: distances[row],
     contributions: contributions.of(shape, table, row),
-    suspects: suspects.among(struck.candidates(table, row), cutoff),
+    suspects: suspects.among(marginals.candidates(table, row), cutoff),
   })
 }
 
@@ -337,9 +337,9 @@ spec fn Report.describes_its_core(self, table: Matrix) -> Bool {
 // Whether each outlier's suspects go by the reported cutoff, and by a fresh fit of the reported
 // core.
 spec fn Report.names_its_suspects(self, table: Matrix) -> Bool {
-  struck = Marginals(Shape(table, @core), calibration_of(table, @core).inflation())
+  marginals = Marginals(Shape(table, @core), calibration_of(table, @core).inflation())
   every each in @outliers {
-    suspects.are_named_exactly(each.suspects, struck.candidates(table, each.row), @cutoff)
+    suspects.are_named_exactly(each.suspects, marginals.candidates(table, each.row), @cutoff)
   }
 }
 

@@ -1,7 +1,8 @@
-// Measures a row with each of its columns struck out in turn.
+// Measures a complete row with each of its columns struck out in turn, to find its suspects.
 //
-// Striking a column out of a covariance gives the same distance as giving the row the value there
-// that brings it nearest. So one fit serves for every column, and for a flat core too.
+// struck.stet would give the same distances, but it whitens the whole row again for each column.
+// This is set up once for a fit, and shares its sums among the columns, so that all of them cost
+// about as much as one. gaps.tests compares the two, so keep them apart.
 import math
 import ./matrix { Matrix, add_scaled }
 import ./rounding

@@ -1,7 +1,10 @@
-// Measures a row that lacks some columns, and says what their values should be.
+// Measures a row with gaps, and says what their values should be.
 //
 // Striking columns out of a covariance gives the same distance as giving the row the values there
 // that bring it nearest. So the one fit serves for any gaps, and for a flat core too.
+//
+// This strikes out any set of columns, and is set up anew for each row. marginals.stet is a faster
+// way to strike out just one, for a complete row. gaps.tests compares the two, so keep them apart.
 import math
 import ./combined { Combined }
 import ./matrix { add_scaled, add_scaled_sparse }
