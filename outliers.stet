@@ -13,7 +13,7 @@ part with_gaps, count_rules
 
 import math
 import parallel
-import ./src/balances
+import ./src/balances { ClearedTable }
 import ./src/calibration { Calibration }
 import ./src/contributions
 import ./src/core
@@ -128,8 +128,8 @@ pub fn find(rows: [List<F64>], bad_share: F64, cutoff: Cutoff = :false_alarm_rat
     core.is_core(result.core, core.size(rows.size, bad_share), rows.size)
   }
 
-  claim if succeeds { result.describes_its_core(table_of(rows)) }
-  claim if succeeds { not refine.can_tighten(table_of(rows), result.core) }
+  claim if succeeds { result.describes_its_core(cleared_table(rows)) }
+  claim if succeeds { not refine.can_tighten(cleared_table(rows), result.core) }
   claim if succeeds { refine.keep_falling(result.log_determinants) }
   claim if succeeds {
     result.log_determinants.last() is some(last) and last.is_finite() == result.planes.is_empty()
@@ -146,10 +146,10 @@ pub fn find(rows: [List<F64>], bad_share: F64, cutoff: Cutoff = :false_alarm_rat
 
   claim if succeeds { result.estimates.is_empty() }
 
-  claim if succeeds { result.names_its_suspects(table_of(rows)) }
+  claim if succeeds { result.names_its_suspects(cleared_table(rows)) }
   claim if succeeds and cutoff is :distance(given) { result.cutoff == given }
   claim if succeeds and cutoff is :false_alarm_rate(rate) {
-    result.cutoff == calibration_of(table_of(rows), result.core).cutoff(rate)
+    result.cutoff == calibration_of(cleared_table(rows), result.core).cutoff(rate)
   }
 
   claim if succeeds and cutoff is :count(count) {
@@ -182,7 +182,7 @@ pub fn find(rows: [List<F64>], bad_share: F64, cutoff: Cutoff = :false_alarm_rat
   check_settings(bad_share, cutoff)
   table = checked_table(rows)
   core_size = core.size(rows.size, bad_share)
-  if core_size <= table.columns.size { fail :too_few_rows }
+  if core_size <= table.values.columns.size { fail :too_few_rows }
   prove is_good  // Said here, before the fit, this saves a long search.
 
   best = refine.tightest(table, core_size)
@@ -196,7 +196,7 @@ pub fn find(rows: [List<F64>], bad_share: F64, cutoff: Cutoff = :false_alarm_rat
     center: best.shape.moments.center(),
     covariance: best.shape.moments.covariance(inflation),
     planes: best.shape.planes(),
-    outliers: flag(distances, limit, table, best.shape, Marginals(best.shape, inflation)),
+    outliers: flag(distances, limit, table.values, best.shape, Marginals(best.shape, inflation)),
     distances,
     cutoff: limit,
     cutoffs: List.filled(rows.size, limit),
@@ -205,7 +205,7 @@ pub fn find(rows: [List<F64>], bad_share: F64, cutoff: Cutoff = :false_alarm_rat
   }
 
   if not report.is_in_range(best.shape.cholesky.free_columns) { fail :out_of_range }
-  if report.is_swamped(table, best.shape) { fail :swamped }
+  if report.is_swamped(table.values, best.shape) { fail :swamped }
 
   // A coefficient can underflow on its way to the table's units, which leaves a false equation.
   if not report.is_core_on_planes(rows) { fail :out_of_range }
@@ -237,10 +237,10 @@ fn check_settings(bad_share: F64, cutoff: Cutoff) fails Problem {
   if not cutoff.is_valid() { fail :invalid_cutoff }
 }
 
-fn checked_table(rows: [List<F64>]) -> Matrix fails Problem {
+fn checked_table(rows: [List<F64>]) -> ClearedTable fails Problem {
   claim succeeds == is_table(rows)
   claim if succeeds {
-    result.row_count == rows.size and result.columns.size == rows[0].size
+    result.values.row_count == rows.size and result.values.columns.size == rows[0].size
   }
 
   if rows.all(values => values.is_empty()) { fail :empty }
@@ -251,10 +251,10 @@ fn checked_table(rows: [List<F64>]) -> Matrix fails Problem {
     }
   }
 
-  table_of(rows)
+  cleared_table(rows)
 }
 
-fn table_of(rows: [List<F64>]) -> Matrix { balances.cleared(Matrix.of_rows(rows)) }
+fn cleared_table(rows: [List<F64>]) -> ClearedTable { balances.cleared(Matrix.of_rows(rows)) }
 
 fn Cutoff.is_valid(self) -> Bool {
   match self {
@@ -321,7 +321,7 @@ spec fn is_table(rows: [List<F64>]) -> Bool {
 }
 
 // Whether fitting the reported core afresh gives just the numbers that were reported.
-spec fn Report.describes_its_core(self, table: Matrix) -> Bool {
+spec fn Report.describes_its_core(self, table: ClearedTable) -> Bool {
   shape = Shape(table, @core)
   inflation = calibration_of(table, @core).inflation()
   identical(@center, shape.moments.center())
@@ -329,23 +329,23 @@ spec fn Report.describes_its_core(self, table: Matrix) -> Bool {
     and identical(@planes, shape.planes())
     and identical(
       @distances,
-      shape.squared_distances(table).map(square => (square / inflation).sqrt()),
+      shape.squared_distances(table.values).map(square => (square / inflation).sqrt()),
     )
     and identical(@log_determinants.last(), some(shape.log_determinant()))
 }
 
 // Whether each outlier's suspects go by the reported cutoff, and by a fresh fit of the reported
 // core.
-spec fn Report.names_its_suspects(self, table: Matrix) -> Bool {
+spec fn Report.names_its_suspects(self, table: ClearedTable) -> Bool {
   marginals = Marginals(Shape(table, @core), calibration_of(table, @core).inflation())
   every each in @outliers {
-    suspects.are_named_exactly(each.suspects, marginals.candidates(table, each.row), @cutoff)
+    suspects.are_named_exactly(each.suspects, marginals.candidates(table.values, each.row), @cutoff)
   }
 }
 
-spec fn calibration_of(table: Matrix, kept: [Int]) -> Calibration {
+spec fn calibration_of(table: ClearedTable, kept: [Int]) -> Calibration {
   Calibration {
-    row_count: table.row_count,
+    row_count: table.values.row_count,
     core_size: kept.size,
     dimensions: Shape(table, kept).dimensions(),
   }

@@ -72,9 +72,8 @@ fn refit(values: [List<F64>], report: Report, cutoff: Cutoff) -> (Fit, List<F64>
     every each in result.1 { identical(each, report.cutoff) }
   }
 
-  table = Matrix.of_rows(values)
-  found = balances.among(table)
-  shape = Shape(balances.cleared(table), report.core)
+  table = cleared_table(values)
+  shape = Shape(table, report.core)
   calibration = Calibration {
     row_count: values.size,
     core_size: report.core.size,
@@ -82,7 +81,7 @@ fn refit(values: [List<F64>], report: Report, cutoff: Cutoff) -> (Fit, List<F64>
   }
 
   limits = cutoff.by_dimensions(calibration, report.cutoff)
-  (Fit { shape, inflation: calibration.inflation(), balances: found }, limits)
+  (Fit { table, shape, inflation: calibration.inflation() }, limits)
 }
 
 // Returns the cutoff of a row with gaps, for each number of dimensions that it could have.

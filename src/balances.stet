@@ -13,8 +13,36 @@ const least_share = 1e-18
 // In this column, a value whose size is under the limit counts as 0.
 pub data Balance { column: Int, limit: F64 }
 
+// A table whose `values` have 0 for the rounding in its balances. A core is fitted to one of these.
+pub data ClearedTable { values: Matrix, balances: List<Balance> }
+
+pub fn cleared(take table: Matrix) -> ClearedTable {
+  claim result.values.row_count == (old table).row_count
+  claim result.values.columns.size == (old table).columns.size
+
+  // No cent and no yes is ever lost.
+  claim every column, values in (old table).columns {
+    every row, value in values {
+      identical(result.values.columns[column][row], value)
+        or (value.abs() < 0.001 and result.values.columns[column][row] == 0.0)
+    }
+  }
+
+  balances = among(table)
+  for balance in balances { table.clear_under(balance.column, balance.limit) }
+  ClearedTable { values: table, balances }
+}
+
+// Clears a row that had no part in setting the limits, so its own values can raise them.
+pub fn clear_row(edit row: [F64], balances: [Balance]) {
+  for balance in balances {
+    value = row[balance.column]
+    if value.abs() < max(balance.limit, limit_for(value, row)) { row[balance.column] = 0.0 }
+  }
+}
+
 // Returns the columns in which most values are 0, or look like what a subtraction leaves.
-pub fn among(table: Matrix) -> List<Balance> {
+fn among(table: Matrix) -> List<Balance> {
   claim every each in result {
     0 <= each.column < table.columns.size and each.limit <= 0.001
   }
@@ -31,29 +59,6 @@ pub fn among(table: Matrix) -> List<Balance> {
   }
 
   found
-}
-
-// Returns the table with 0 for the rounding in its balances.
-pub fn cleared(take table: Matrix) -> Matrix {
-  claim result.row_count == (old table).row_count
-  claim result.columns.size == (old table).columns.size
-
-  // No cent and no yes is ever lost.
-  claim every column, values in (old table).columns {
-    every row, value in values {
-      identical(result.columns[column][row], value)
-        or (value.abs() < 0.001 and result.columns[column][row] == 0.0)
-    }
-  }
-
-  for balance in among(table) { table.clear_under(balance.column, balance.limit) }
-  table
-}
-
-// Whether a value counts as 0 in a row that had no part in setting the limit.
-pub fn Balance.is_rounding(self, row: [F64]) -> Bool {
-  value = row[@column]
-  value.abs() < max(@limit, limit_for(value, row))
 }
 
 // When two numbers nearly cancel, only their last few bits are left.

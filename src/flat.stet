@@ -1,4 +1,5 @@
 // Finds the planes of a core that's flat, and sets their tolerances.
+import ./balances { ClearedTable }
 import ./cholesky { Cholesky }
 import ./constraint { Constraint }
 import ./matrix { Matrix, add_scaled, block_size }
@@ -12,7 +13,7 @@ import ./written
 const max_share_of_spread = 1.0 / 256.0
 
 // Returns the factor of the core's free columns, and a plane for each other column.
-pub fn fit(table: Matrix, core: [Int], moments: Moments) -> (Cholesky, List<Constraint>) {
+pub fn fit(table: ClearedTable, core: [Int], moments: Moments) -> (Cholesky, List<Constraint>) {
   // One plane's rounding can hide another plane, or bend it.
   own_by_column = rounding.own(moments, core.size)
   carried_by_column = rounding.carried(moments, own_by_column)
@@ -26,7 +27,8 @@ pub fn fit(table: Matrix, core: [Int], moments: Moments) -> (Cholesky, List<Cons
     if split.thickness > max(own_rounding, carried_rounding) {
       fitted.add(split)
     } else {
-      planes.push(plane_for(Terms(split, fitted), own_rounding, carried_rounding, moments, table))
+      whole = Terms(split, fitted)
+      planes.push(plane_for(whole, own_rounding, carried_rounding, moments, table.values))
     }
   }
 
@@ -72,10 +74,15 @@ fn has_miss_over(loose: Constraint, least: F64, moments: Moments, table: Matrix)
 }
 
 // Returns the most that a core row misses each plane by.
-fn widest_misses(planes: [Constraint], moments: Moments, table: Matrix, core: [Int]) -> List<F64> {
+fn widest_misses(
+  planes: [Constraint],
+  moments: Moments,
+  table: ClearedTable,
+  core: [Int],
+) -> List<F64> {
   var widest = List.filled(planes.size, 0.0)
   for rows in core.chunks(block_size) {
-    block = moments.deviations(table, rows)
+    block = moments.deviations(table.values, rows)
     for k, plane in planes {
       (misses, _) = plane.misses(block)
       for miss in misses { widest[k] = max(widest[k], miss.abs()) }
@@ -83,7 +90,11 @@ fn widest_misses(planes: [Constraint], moments: Moments, table: Matrix, core: [I
   }
 
   // The equations are for the values as they were given, before any were cleared.
-  cleared = List.filled_by(moments.units.size, j => table.cleared_under[j] / moments.units[j])
+  var cleared = List.filled(moments.units.size, 0.0)
+  for each in table.balances {
+    cleared[each.column] = each.limit / moments.units[each.column]
+  }
+
   for k, plane in planes { widest[k] += rounding.in_sum(plane.normal, cleared) }
   widest
 }

@@ -1,12 +1,12 @@
 // Judges rows with gaps by a fit that they had no part in.
-import ./balances { Balance }
+import ./balances { ClearedTable }
 import ./contributions { Contribution }
 import ./shape { Shape }
 import ./struck { Struck }
 import ./suspects { Suspect }
 
-// `inflation` is what the core's covariance is multiplied by.
-pub data Fit { shape: Shape, inflation: F64, balances: List<Balance> = [] }
+// `table` has the complete rows, and `inflation` is what the core's covariance is multiplied by.
+pub data Fit { table: ClearedTable, shape: Shape, inflation: F64 }
 
 // What the value in a gap should be.
 pub data Estimate { row: Int, column: Int, value: F64 }
@@ -25,7 +25,7 @@ pub fn Fit.measure(self, row: Int, values: [F64?]) -> Measured {
   claim result.estimates.map(each => each.column)
     == if result.distance.is_finite() { missing_columns(values) } else { [] }
 
-  (missing, deviations) = (missing_columns(values), @deviations(values))
+  (missing, deviations) = (missing_columns(values), @cleared_deviations(values))
   rest = Struck(@shape, missing, deviations)
   filled = rest.fill(deviations)
   distance = @distance_for(rest.squared_distance(deviations, filled))
@@ -43,7 +43,7 @@ pub fn Fit.measure(self, row: Int, values: [F64?]) -> Measured {
 // Shares go by the planes as they'd be written for the row's columns. A row that's far only by what
 // those lose in rounding has no terms there, so it gets the ones that it was measured by.
 pub fn Fit.contributions(self, values: [F64?]) -> List<Contribution> {
-  (missing, deviations) = (missing_columns(values), @deviations(values))
+  (missing, deviations) = (missing_columns(values), @cleared_deviations(values))
   exact = Struck(@shape, missing, deviations)
   is_off = not exact.broken_normals(deviations).is_empty()
   found = @shares(Struck.as_written(@shape, missing), deviations, is_off)
@@ -69,7 +69,7 @@ pub fn Fit.candidates(self, values: [F64?]) -> List<Suspect> {
 
   // The planes are chosen as for a row at the center, so that a struck value makes no difference.
   rest = Struck(@shape, missing_columns(values), List.filled(values.size, 0.0))
-  deviations = @deviations(values)
+  deviations = @cleared_deviations(values)
   given = List.filled_by(values.size, j => Int(j)).filter(j => values[j] is not none)
   suspects.with_exact_ties(
     given.map(column => @candidate((copy rest).without(column), copy deviations, column))
@@ -90,14 +90,12 @@ fn Fit.candidate(self, rest: Struck, take deviations: List<F64>, column: Int) ->
 
 fn Fit.distance_for(self, square: F64) -> F64 { (square / @inflation).sqrt() }
 
-fn Fit.deviations(self, values: [F64?]) -> List<F64> {
+// Returns a row's deviations from the mean, once its balances are cleared. A gap's is 0.
+fn Fit.cleared_deviations(self, values: [F64?]) -> List<F64> {
   // A balance may have its rounding from a value that's missing, so the center stands in for that.
   center = @shape.moments.center()
   var row = List.filled_by(values.size, column => values[column] else center[column])
-  for balance in @balances {
-    if balance.is_rounding(row) { row[balance.column] = 0.0 }
-  }
-
+  balances.clear_row(edit row, @table.balances)
   List.filled_by(values.size, column => {
     if values[column] is none { 0.0 } else { @shape.moments.deviation_of(column, row[column]) }
   })

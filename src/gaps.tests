@@ -13,13 +13,14 @@ fn drawn_trial(edit rng: random.Rng) -> Trial {
   (columns, core) = (samples.first_rows(rows[0].size), samples.first_rows(19))
   sure = rng.below(columns.size)
   kept = columns.filter(j => j == sure or rng.chance(0.6))
-  narrow = Matrix.of_rows(rows.map(row => kept.map(j => row[j])))
+  table = samples.as_table(rows)
+  narrow = samples.as_table(rows.map(row => kept.map(j => row[j])))
   Trial {
-    fit: Fit { shape: Shape(Matrix.of_rows(rows), core), inflation: 1.5 },
+    fit: Fit { table, shape: Shape(table, core), inflation: 1.5 },
     values: columns.map(j => if kept.has(j) { some(rows[19][j]) } else { none }),
     narrow_shape: Shape(narrow, core),
     kept,
-    narrow,
+    narrow: narrow.values,
   }
 }
 
@@ -78,7 +79,8 @@ test "a miss that only two small columns can show is put down to those" {
     copy [start, wait, start + wait, 2.0 * wait, 3.0 * wait][..]
   })
 
-  fit = Fit { shape: Shape(Matrix.of_rows(rows), samples.first_rows(40)), inflation: 1.0 }
+  table = samples.as_table(rows)
+  fit = Fit { table, shape: Shape(table, samples.first_rows(40)), inflation: 1.0 }
   values: List<F64?> = [rows[7][0], none, rows[7][2], rows[7][3], rows[7][4] + 1e-6]
   expect fit.measure(7, values).distance == F64.infinity()
   expect fit.contributions(values).map(each => each.column).sorted() == [3, 4]

@@ -4,15 +4,15 @@ import ./samples
 
 // Measures the last row against all of the others.
 fn squares_of_last(rows: [List<F64>]) -> List<F64> {
-  table = Matrix.of_rows(rows)
+  table = samples.as_table(rows)
   shape = Shape(table, samples.first_rows(rows.size - 1))
-  Marginals(shape, 1.0).nearest(table, rows.size - 1).map(each => each.square)
+  Marginals(shape, 1.0).nearest(table.values, rows.size - 1).map(each => each.square)
 }
 
 // The same for one column, by a new fit to a table that doesn't have it.
 fn refitted_square(rows: [List<F64>], column: Int) -> F64 {
-  table = Matrix.of_rows(rows.map(row => plain.without(row, column)))
-  Shape(table, samples.first_rows(rows.size - 1)).squared_distances(table)[rows.size - 1]
+  table = samples.as_table(rows.map(row => plain.without(row, column)))
+  Shape(table, samples.first_rows(rows.size - 1)).squared_distances(table.values)[rows.size - 1]
 }
 
 test "striking a column out matches a fit that never had it, with any planes" (seed: u32) {

@@ -4,15 +4,11 @@ import math
 // Work is done on this many rows at a time, so that it stays in the cache.
 pub const block_size = 256
 
-pub type Matrix {
-  pub readonly row_count: Size,
-  pub readonly columns: List<List<F64>>,
-  // For each column, the size under which values were replaced by 0.
-  pub readonly cleared_under: List<F64>,
-} where every column in columns { column.size == row_count }
+pub type Matrix { pub readonly row_count: Size, pub readonly columns: List<List<F64>> }
+  where every column in columns { column.size == row_count }
 
 pub fn Matrix.new(row_count: Size, take columns: List<List<F64>>) -> Matrix {
-  Matrix { row_count, cleared_under: List.filled(columns.size, 0.0), columns }
+  Matrix { row_count, columns }
 }
 
 pub fn Matrix.of_rows(rows: [List<F64>]) -> Matrix {
@@ -23,9 +19,9 @@ pub fn Matrix.of_rows(rows: [List<F64>]) -> Matrix {
 
 pub fn Matrix.row(self, row: Int) -> List<F64> { @columns.map(column => column[row]) }
 
+// Replaces each value in a column whose size is under the limit with 0.
 pub fn Matrix.clear_under(edit self, column: Int, limit: F64) {
   @columns[column] = @columns[column].map(value => if value.abs() < limit { 0.0 } else { value })
-  @cleared_under[column] = limit
 }
 
 // Turns one row into a block, which has a list for each column.

@@ -1,8 +1,8 @@
 // Tightens a core by the concentration steps of Rousseeuw and Van Driessen (1999).
 import math
 import parallel
+import ./balances { ClearedTable }
 import ./core { is_core }
-import ./matrix { Matrix }
 import ./shape { Shape }
 import ./starts
 
@@ -19,11 +19,12 @@ pub data Refined {
 }
 
 // Refines a core from each start, and returns the tightest, passing over any that hides a clump.
-pub fn tightest(table: Matrix, count: Size) -> Refined {
+pub fn tightest(table: ClearedTable, count: Size) -> Refined {
   claim result.is_sound(table, count)
   claim not can_tighten(table, result.rows)
 
-  var candidates = parallel.map(starts.guesses(table, count), guess => refine(table, guess, count))
+  var candidates =
+    parallel.map(starts.guesses(table.values, count), guess => refine(table, guess, count))
   candidates.swap_remove(choose(candidates))
 }
 
@@ -85,8 +86,8 @@ fn Refined.total_for(self, rows: [Int]) -> F64 { math.sum_of(rows, row => @squar
 // Starts with the `count` rows that are nearest by a guess at their distances. Then it refits and
 // keeps the nearest rows again, for as long as that tightens the core. No core can come up twice,
 // so this ends without a limit on its steps.
-fn refine(table: Matrix, guess: [F64], count: Size) -> Refined {
-  require guess.size == table.row_count
+fn refine(table: ClearedTable, guess: [F64], count: Size) -> Refined {
+  require guess.size == table.values.row_count
 
   claim result.is_sound(table, count)
   claim not can_tighten(table, result.rows)
@@ -95,11 +96,11 @@ fn refine(table: Matrix, guess: [F64], count: Size) -> Refined {
   var shape = Shape(table, rows)
   var log_determinants: List<F64> = [shape.log_determinant()]
   loop {
-    invariant is_core(rows, count, table.row_count)
+    invariant is_core(rows, count, table.values.row_count)
     invariant identical(shape, Shape(table, rows))
     invariant identical(log_determinants.last(), some(shape.log_determinant()))
 
-    squared_distances = shape.squared_distances(table)
+    squared_distances = shape.squared_distances(table.values)
     next_rows = core.nearest(squared_distances, count)
     next_shape = Shape(table, next_rows)
     if not next_shape.is_tighter_than(shape) {
@@ -113,19 +114,20 @@ fn refine(table: Matrix, guess: [F64], count: Size) -> Refined {
 }
 
 // Whether this is a core of `count` rows, and each other field describes those very rows.
-pub spec fn Refined.is_sound(self, table: Matrix, count: Int) -> Bool {
-  is_core(@rows, count, table.row_count)
+pub spec fn Refined.is_sound(self, table: ClearedTable, count: Int) -> Bool {
+  is_core(@rows, count, table.values.row_count)
     and identical(@shape, Shape(table, @rows))
-    and identical(@squared_distances, @shape.squared_distances(table))
-    and @squared_distances.size == table.row_count
+    and identical(@squared_distances, @shape.squared_distances(table.values))
+    and @squared_distances.size == table.values.row_count
     and identical(@log_determinants.last(), some(@shape.log_determinant()))
     and keep_falling(@log_determinants)
 }
 
 // Whether the rows that are nearest to a core would make a tighter one.
-pub fn can_tighten(table: Matrix, rows: [Int]) -> Bool {
+pub fn can_tighten(table: ClearedTable, rows: [Int]) -> Bool {
   shape = Shape(table, rows)
-  Shape(table, core.nearest(shape.squared_distances(table), rows.size)).is_tighter_than(shape)
+  Shape(table, core.nearest(shape.squared_distances(table.values), rows.size))
+    .is_tighter_than(shape)
 }
 
 // Whether these are all numbers, and each is less than the one before until the core is flat.

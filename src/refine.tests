@@ -6,18 +6,18 @@ fn by_position(row_count: Size) -> List<F64> { List.filled_by(row_count, row => 
 // Refinement drops a step that doesn't help, which would hide a bad one. This takes every step.
 test "no step increases the textbook determinant beyond rounding" (seed: u16) {
   rows = samples.correlated(seed, 30, Int(seed) % 4 + 1, 0.6)
-  table = Matrix.of_rows(rows)
+  table = samples.as_table(rows)
   var kept = samples.first_rows(18)
   for _ in 0..6 {
     before = plain.log_determinant(kept.map(row => rows[row]))
-    kept = core.nearest(Shape(table, kept).squared_distances(table), 18)
+    kept = core.nearest(Shape(table, kept).squared_distances(table.values), 18)
     expect plain.log_determinant(kept.map(row => rows[row])) <= before + 1e-10
   }
 }
 
 test "it ends at a core of its own nearest rows, and its history is true" (seed: u16) {
   rows = samples.correlated(seed, 30, 3, 0.6)
-  refined = refine(Matrix.of_rows(rows), by_position(30), 18)
+  refined = refine(samples.as_table(rows), by_position(30), 18)
   history = refined.log_determinants
   reached = plain.log_determinant(refined.rows.map(row => rows[row]))
   expect core.nearest(refined.squared_distances, 18) == refined.rows
@@ -27,7 +27,7 @@ test "it ends at a core of its own nearest rows, and its history is true" (seed:
 
 test "it takes the same steps as the textbook's refinement" (seed: u16) {
   rows = samples.correlated(seed, 60, Int(seed) % 4 + 1, 0.6)
-  refined = refine(Matrix.of_rows(rows), by_position(60), 35)
+  refined = refine(samples.as_table(rows), by_position(60), 35)
   cores = plain.refinement(rows, samples.first_rows(35))
   expected = cores.map(kept => plain.log_determinant(kept.map(row => rows[row])))
   expect cores.last() == refined.rows
@@ -37,7 +37,7 @@ test "it takes the same steps as the textbook's refinement" (seed: u16) {
 test "it sheds the rows that are off a plane, and then tightens within it" {
   var rows = samples.on_a_plane(1, 60)
   for row in 0..3 { rows[row][3] += 0.01 * F64(row + 1) }
-  refined = refine(Matrix.of_rows(rows), by_position(60), 40)
+  refined = refine(samples.as_table(rows), by_position(60), 40)
   expect refined.log_determinants[0].is_finite()
   expect refined.log_determinants.count(each => each == -F64.infinity()) > 1
   expect core.nearest(refined.squared_distances, 40) == refined.rows
@@ -46,17 +46,17 @@ test "it sheds the rows that are off a plane, and then tightens within it" {
 
 // Whether a tighter core than the answer was passed over, in a table of clean rows.
 fn passes_over_tightest(seed: Int) -> Bool {
-  table = Matrix.of_rows(samples.correlated(seed, 30, 3, 0.6))
+  table = samples.as_table(samples.correlated(seed, 30, 3, 0.6))
   best = tightest(table, 18).shape.log_determinant()
   every_candidate(table, 18).any(candidate => candidate.shape.log_determinant() < best)
 }
 
-fn every_candidate(table: Matrix, count: Size) -> List<Refined> {
-  starts.guesses(table, count).map(guess => refine(table, guess, count))
+fn every_candidate(table: ClearedTable, count: Size) -> List<Refined> {
+  starts.guesses(table.values, count).map(guess => refine(table, guess, count))
 }
 
 test "the answer is at least as tight as each core that no other exposes" (seed: u16) {
-  table = Matrix.of_rows(samples.correlated(seed, 30, 3, 0.6))
+  table = samples.as_table(samples.correlated(seed, 30, 3, 0.6))
   best = tightest(table, 18).shape.log_determinant()
   candidates = every_candidate(table, 18)
   for candidate in candidates {
@@ -69,7 +69,7 @@ test "the answer is at least as tight as each core that no other exposes" (seed:
 test "a thin core doesn't expose a flat one, nor win over it" {
   var close_calls = 0
   for seed in 0..60 {
-    table = Matrix.of_rows(samples.near_a_plane(seed, 1.2e-14))
+    table = samples.as_table(samples.near_a_plane(seed, 1.2e-14))
     candidates = every_candidate(table, 30)
     flat = candidates.first_where(each => each.shape.is_flat()) else continue
     thin = candidates.first_where(each => not each.shape.is_flat()) else continue
@@ -81,9 +81,14 @@ test "a thin core doesn't expose a flat one, nor win over it" {
   expect close_calls > 0
 }
 
-fn unrefined(table: Matrix, rows: [Int]) -> Refined {
+fn unrefined(table: ClearedTable, rows: [Int]) -> Refined {
   shape = Shape(table, rows)
-  Refined { rows, squared_distances: shape.squared_distances(table), shape, log_determinants: [] }
+  Refined {
+    rows,
+    squared_distances: shape.squared_distances(table.values),
+    shape,
+    log_determinants: [],
+  }
 }
 
 test "flat cores that expose each other in a circle still win over one that isn't flat" {
@@ -93,7 +98,7 @@ test "flat cores that expose each other in a circle still win over one that isn'
     for j, edit value in row { value *= F64(spreads[i / 50][j]) }
   }
 
-  table = Matrix.of_rows(rows)
+  table = samples.as_table(rows)
   candidates = List.filled_by(4, i => unrefined(table, List.filled_by(50, row => 50 * i + row)))
   expect candidates[..3].all(flat => candidates.any(rival => rival.exposes(flat)))
   expect candidates[choose(candidates)].shape.is_flat()
@@ -105,7 +110,7 @@ test "clean rows seldom look like a hidden clump" {
 }
 
 test "a tight clump in many columns is left out, though it would lower the determinant" {
-  table = Matrix.of_rows(samples.with_clump(each(0..4), 200, 20, 40))
+  table = samples.as_table(samples.with_clump(each(0..4), 200, 20, 40))
   best = tightest(table, 150)
   expect best.rows[0] >= 40
   expect refine(table, by_position(200), 150).shape.is_tighter_than(best.shape)

@@ -1,6 +1,8 @@
 // Rows for the tests.
 import math
 import random
+import ./balances { ClearedTable }
+import ./matrix { Matrix }
 import ./plain
 
 // Returns normal rows around 0. Each column has variance 1, and each pair the given correlation.
@@ -10,6 +12,11 @@ pub fn correlated(seed: Int, row_count: Size, width: Size, correlation: F64) -> 
     common = correlation.sqrt() * rng.normal()
     List.filled_by(width, _ => common + (1.0 - correlation).sqrt() * rng.normal())
   })
+}
+
+// Returns a table of just these values, as if it had no balances.
+pub fn as_table(rows: [List<F64>]) -> ClearedTable {
+  ClearedTable { values: Matrix.of_rows(rows), balances: [] }
 }
 
 pub fn first_rows(count: Size) -> List<Int> { List.filled_by(count, row => Int(row)) }

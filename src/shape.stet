@@ -1,4 +1,5 @@
 // The shape of a core: the planes that it lies in, if any, and its spread within them.
+import ./balances { ClearedTable }
 import ./cholesky { Cholesky, LogVolume }
 import ./constraint { Constraint }
 import ./flat
@@ -16,8 +17,8 @@ pub type Shape {
   pub readonly constraints: List<Constraint>,
 }
 
-pub fn Shape.new(table: Matrix, rows: [Int]) -> Shape {
-  moments = Moments(table, rows)
+pub fn Shape.new(table: ClearedTable, rows: [Int]) -> Shape {
+  moments = Moments(table.values, rows)
   if factor_unless_flat(moments, rows.size) is some(cholesky) {
     return Shape { moments, cholesky, constraints: [] }
   }

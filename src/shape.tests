@@ -2,9 +2,9 @@ import ./plain
 import ./samples
 
 fn fit_first(rows: [List<F64>], count: Size) -> (Shape, List<F64>) {
-  table = Matrix.of_rows(rows)
+  table = samples.as_table(rows)
   shape = Shape(table, samples.first_rows(count))
-  (shape, shape.squared_distances(table))
+  (shape, shape.squared_distances(table.values))
 }
 
 test "the determinant and the distances match the textbook's" {
@@ -62,7 +62,14 @@ test "a core row that holds all of a flat core's thickness is still on the plane
 
 test "of two cores that are flat in different columns, neither is tighter in any units" {
   unit = each(1e-9, 1e9)
-  table = Matrix(6, [[1.0, 2.0, 4.0, 0.0, 0.0, 0.0], [0.0, 0.0, 0.0, unit, 2.0 * unit, 4.0 * unit]])
+  table = samples.as_table([
+    [1.0, 0.0],
+    [2.0, 0.0],
+    [4.0, 0.0],
+    [0.0, unit],
+    [0.0, 2.0 * unit],
+    [0.0, 4.0 * unit],
+  ])
   (level, upright) = (Shape(table, [0, 1, 2]), Shape(table, [3, 4, 5]))
   expect not level.is_tighter_than(upright) and not upright.is_tighter_than(level)
 }

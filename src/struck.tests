@@ -1,5 +1,4 @@
 import random
-import ./matrix { Matrix }
 import ./plain
 import ./samples
 
@@ -7,9 +6,9 @@ data Measured { square: F64, dimensions: Int, filled: List<F64> }
 
 // Measures the last row against all of the others, without some of its columns.
 fn measure_last(rows: [List<F64>], missing: [Int]) -> Measured {
-  table = Matrix.of_rows(rows)
+  table = samples.as_table(rows)
   shape = Shape(table, samples.first_rows(rows.size - 1))
-  var row = shape.moments.deviations(table, [rows.size - 1]).flatten()
+  var row = shape.moments.deviations(table.values, [rows.size - 1]).flatten()
   for column in missing { row[column] = 0.0 }
   struck = Struck(shape, missing, row)
   filled = struck.fill(row)
@@ -25,10 +24,10 @@ fn measure_last(rows: [List<F64>], missing: [Int]) -> Measured {
 // The same by a new fit, to a table that doesn't have those columns.
 fn refit_last(rows: [List<F64>], missing: [Int]) -> Measured {
   kept = samples.first_rows(rows[0].size).filter(j => not missing.has(j))
-  table = Matrix.of_rows(rows.map(row => kept.map(j => row[j])))
+  table = samples.as_table(rows.map(row => kept.map(j => row[j])))
   shape = Shape(table, samples.first_rows(rows.size - 1))
   Measured {
-    square: shape.squared_distances(table)[rows.size - 1],
+    square: shape.squared_distances(table.values)[rows.size - 1],
     dimensions: shape.dimensions(),
     filled: [],
   }

@@ -206,7 +206,7 @@ test "and with its estimates, a log's row is on them and at its distance" (
     .filter(row => row.all(value => value is not none))
     .map(row => row.filter_map(value => value))
   core = report.core.map(row => complete.find(filled[row]) else panic("a core row is complete"))
-  shape = Shape(Matrix.of_rows(complete), core)
+  shape = Shape(samples.as_table(complete), core)
   inflation = 1.0 / plain.inner_variance(F64(core.size) / F64(complete.size), shape.dimensions())
   distances =
     shape.squared_distances(Matrix.of_rows(filled)).map(square => (square / inflation).sqrt())
