@@ -218,7 +218,7 @@ fn numbers_below(count: Size) -> List<Int> { List.filled_by(count, number => Int
 // from.
 fn Report.is_swamped(self, table: Matrix, shape: Shape) -> Bool {
   @planes.any(
-    each => not shape.has_carried_noise(each.column) and plane.is_swamped(each, table, @core)
+    each => not shape.has_carried_rounding(each.column) and plane.is_swamped(each, table, @core)
   )
 }
 

@@ -47,7 +47,7 @@ pub fn Shape.plane_count(self) -> Size { @constraints.size }
 pub fn Shape.dimensions(self) -> Size { @cholesky.free_columns.size }
 
 // Whether a column's plane has its tolerance from another plane's rounding.
-pub fn Shape.has_carried_noise(self, column: Int) -> Bool {
+pub fn Shape.has_carried_rounding(self, column: Int) -> Bool {
   @constraints.any(each => each.column == column and each.is_carried)
 }
 
