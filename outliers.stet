@@ -20,6 +20,7 @@ import ./src/core
 import ./src/gaps { Fit }
 import ./src/marginals { Marginals }
 import ./src/matrix { Matrix }
+import ./src/numbering { numbers_below }
 import ./src/plane
 import ./src/quota
 import ./src/refine
@@ -211,8 +212,6 @@ pub fn find(rows: [List<F64>], bad_share: F64, cutoff: Cutoff = :false_alarm_rat
   if not report.is_core_on_planes(rows) { fail :out_of_range }
   report
 }
-
-fn numbers_below(count: Size) -> List<Int> { List.filled_by(count, number => Int(number)) }
 
 // A tolerance that's carried from another plane is judged there, beside the terms that it comes
 // from.

@@ -1,5 +1,6 @@
 // Says which columns make a row far from the core.
 import math
+import ./constraint { term }
 import ./matrix { Matrix }
 import ./moments { Moments }
 import ./shape { Shape }
@@ -45,10 +46,7 @@ pub fn of_distance(
 pub fn of_planes(normals: [List<F64>], deviations: [F64]) -> List<Contribution> {
   var shares = List.filled(deviations.size, 0.0)
   for normal in normals {
-    sizes = List.filled_by(normal.size, j => {
-      if normal[j] == 0.0 { 0.0 } else { (normal[j] * deviations[j]).abs() }
-    })
-
+    sizes = List.filled_by(normal.size, j => term(normal[j], deviations[j]).abs())
     matrix.add_scaled(edit shares, 1.0 / F64(normals.size), as_shares(sizes))
   }
 

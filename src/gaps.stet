@@ -1,6 +1,7 @@
 // Judges rows with gaps by a fit that they had no part in.
 import ./balances { ClearedTable }
 import ./contributions { Contribution }
+import ./numbering { numbers_below }
 import ./shape { Shape }
 import ./struck { Struck }
 import ./suspects { Suspect }
@@ -70,7 +71,7 @@ pub fn Fit.candidates(self, values: [F64?]) -> List<Suspect> {
   // The planes are chosen as for a row at the center, so that a struck value makes no difference.
   rest = Struck(@shape, missing_columns(values), List.filled(values.size, 0.0))
   deviations = @cleared_deviations(values)
-  given = List.filled_by(values.size, j => Int(j)).filter(j => values[j] is not none)
+  given = numbers_below(values.size).filter(j => values[j] is not none)
   suspects.with_exact_ties(
     given.map(column => @candidate((copy rest).without(column), copy deviations, column))
   )
@@ -102,5 +103,5 @@ fn Fit.cleared_deviations(self, values: [F64?]) -> List<F64> {
 }
 
 fn missing_columns(values: [F64?]) -> List<Int> {
-  List.filled_by(values.size, column => Int(column)).filter(column => values[column] is none)
+  numbers_below(values.size).filter(column => values[column] is none)
 }

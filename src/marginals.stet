@@ -5,6 +5,7 @@
 // about as much as one. gaps.tests compares the two, so keep them apart.
 import math
 import ./matrix { Matrix, add_scaled }
+import ./numbering { numbers_below }
 import ./rounding
 import ./shape { Shape }
 import ./suspects { Suspect }
@@ -39,8 +40,7 @@ pub fn Marginals.new(shape: Shape, inflation: F64) -> Marginals {
 // A plane says nothing about a column if the other free columns can stand in for it.
 fn find_pin(shape: Shape, column: Int) -> Int? {
   planes = shape.constraints
-  List
-    .filled_by(planes.size, k => Int(k))
+  numbers_below(planes.size)
     .filter(
       k => rounding.is_needed(
         planes[k].normal[column],

@@ -8,6 +8,7 @@
 import math
 import ./combined { Combined }
 import ./matrix { add_scaled, add_scaled_sparse }
+import ./numbering { numbers_below }
 import ./shape { Shape }
 
 // A shape with some columns struck out. Everything here is in the units of its moments, and a row
@@ -66,8 +67,7 @@ fn Struck.strike(edit self, column: Int, rank: fn(Combined, F64) -> F64) {
   axis = @axis(column)
   weights = @planes.map(plane => plane.sum.miss(axis.deviations))
   inverse_variance = math.dot(axis.whitened, axis.whitened)
-  best = List
-    .filled_by(weights.size, k => Int(k))
+  best = numbers_below(weights.size)
     .filter(k => @planes[k].fixes(weights[k], inverse_variance))
     .min_by(k => rank(@planes[k], weights[k]))
 

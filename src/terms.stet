@@ -4,8 +4,9 @@
 // that term's weight. So the others have to be fitted again without it.
 import ./cholesky { Cholesky, Split }
 import ./moments { Moments }
-import ./rounding
+import ./numbering { numbers_below }
 import ./remainder { Remainder }
+import ./rounding
 
 // A short core can show less rounding than it has, so a term has to be this many times as large.
 const term_margin = 4.0
@@ -52,7 +53,7 @@ pub fn Terms.trimmed(
 }
 
 fn Terms.columns(self) -> List<Int> {
-  List.filled_by(@normal.size, j => Int(j)).filter(j => j != @column and @normal[j] != 0.0)
+  numbers_below(@normal.size).filter(j => j != @column and @normal[j] != 0.0)
 }
 
 fn Terms.without(self, moments: Moments, dropped: [Int]) -> Terms {
