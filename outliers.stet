@@ -242,18 +242,20 @@ fn checked_table(rows: [List<F64>]) -> ClearedTable fails Problem {
     result.values.row_count == rows.size and result.values.columns.size == rows[0].size
   }
 
-  if rows.all(values => values.is_empty()) { fail :empty }
-  for row, values in rows {
-    if values.size != rows[0].size { fail :uneven_row(row) }
-    if values.find_where(value => not value.is_finite()) is some(column) {
-      fail :not_finite(Cell { row, column })
-    }
-  }
-
+  check_cells(rows, value => not value.is_finite())
   cleared_table(rows)
 }
 
 fn cleared_table(rows: [List<F64>]) -> ClearedTable { balances.cleared(Matrix.of_rows(rows)) }
+
+// Refuses a table that's empty or uneven, or has a value that isn't finite.
+fn check_cells<T: Owned>(rows: [List<T>], is_not_finite: pure fn(T) -> Bool) fails Problem {
+  if rows.all(values => values.is_empty()) { fail :empty }
+  for row, values in rows {
+    if values.size != rows[0].size { fail :uneven_row(row) }
+    if values.find_where(is_not_finite) is some(column) { fail :not_finite(Cell { row, column }) }
+  }
+}
 
 fn Cutoff.is_valid(self) -> Bool {
   match self {

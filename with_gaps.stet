@@ -38,7 +38,7 @@ pub fn find_with_gaps(
   }
 
   check_settings(bad_share, cutoff)
-  check_given_values(rows)
+  check_cells(rows, cell => cell is some(value) and not value.is_finite())
   complete = rows_where(rows, is_complete: true)
   if complete.size < rows.size and core.size(complete.size, bad_share) <= rows[0].size {
     fail :too_few_complete_rows(Shortage { complete_rows: complete.size, column: most_gaps(rows) })
@@ -50,16 +50,6 @@ pub fn find_with_gaps(
 
   (fit, limits) = refit(values, report, cutoff)
   report.widened(rows, complete, fit, limits)
-}
-
-fn check_given_values(rows: [List<F64?>]) fails Problem {
-  if rows.all(values => values.is_empty()) { fail :empty }
-  for row, values in rows {
-    if values.size != rows[0].size { fail :uneven_row(row) }
-    if values.find_where(each => each is some(value) and not value.is_finite()) is some(column) {
-      fail :not_finite(Cell { row, column })
-    }
-  }
 }
 
 // Fits a report's core afresh, and works out the cutoffs for rows with gaps.
