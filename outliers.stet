@@ -205,10 +205,11 @@ pub fn find(rows: [List<F64>], bad_share: F64, cutoff: Cutoff = :false_alarm_rat
     log_determinants: best.log_determinants,
   }
 
-  if not report.is_in_range(best.shape.cholesky.free_columns) { fail :out_of_range }
+  if not report.is_covariance_in_range(best.shape.cholesky.free_columns) { fail :out_of_range }
   if report.is_swamped(table.values, best.shape) { fail :swamped }
 
-  // A coefficient can underflow on its way to the table's units, which leaves a false equation.
+  // A coefficient can underflow on its way to the table's units, which leaves a false equation. One
+  // that overflows is refused here too, since some core row's miss is then NaN.
   if not report.is_core_on_planes(rows) { fail :out_of_range }
   report
 }
@@ -225,10 +226,9 @@ fn Report.is_core_on_planes(self, rows: [List<F64>]) -> Bool {
   @planes.all(each => @core.all(row => plane.is_satisfied(each, rows[row])))
 }
 
-fn Report.is_in_range(self, free_columns: [Int]) -> Bool {
+fn Report.is_covariance_in_range(self, free_columns: [Int]) -> Bool {
   @covariance.all(entries => entries.all(entry => entry.is_finite()))
     and free_columns.all(column => @covariance[column][column] >= F64.smallest_normal())
-    and @planes.all(each => plane.is_finite(each))
 }
 
 fn check_settings(bad_share: F64, cutoff: Cutoff) fails Problem {

@@ -46,10 +46,6 @@ fn sign_before(term: F64, is_first: Bool) -> Str {
   }
 }
 
-pub fn is_finite(plane: Plane) -> Bool {
-  plane.constant.is_finite() and plane.coefficients.all(coefficient => coefficient.is_finite())
-}
-
 // Whether a row meets the equation as it's reported, in the table's own units.
 pub fn is_satisfied(plane: Plane, row: [F64]) -> Bool { miss(plane, row) <= plane.tolerance }
 
