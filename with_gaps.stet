@@ -49,6 +49,9 @@ pub fn find_with_gaps(
   if complete.size == rows.size { return report }
 
   (fit, limits) = refit(values, report, cutoff)
+
+  // This is the fit that the claim names. Saying so saves a long search.
+  prove identical((fit, limits), refit(values, find(values, bad_share, cutoff), cutoff))
   report.widened(rows, complete, fit, limits)
 }
 
