@@ -1,7 +1,6 @@
 import ./src/plain
 import ./src/samples
-
-fn Report.flagged_rows(self) -> List<Int> { @outliers.map(outlier => outlier.row) }
+import ./tests/reports { flagged_rows }
 
 // Brownlee's stack loss data: air flow, water temperature and acid concentration.
 const stack_loss = [
@@ -24,8 +23,8 @@ test "it finds the stack loss data's tightest cores, and its four known leverage
 test "a clump of ordinary values masks itself from a plain fit, but not from this one" {
   rows = samples.with_clump(1, 200, 4, 40)
   expect rows[..40].all(row => row.all(value => value.abs() < 2.0))
-  expect find(rows, 0.0).flagged_rows().all(row => row >= 40)
-  expect find(rows, 0.25).flagged_rows().first_items(40) == samples.first_rows(40)
+  expect flagged_rows(find(rows, 0.0)).all(row => row >= 40)
+  expect flagged_rows(find(rows, 0.25)).first_items(40) == samples.first_rows(40)
 }
 
 test "the center, covariance and distances are those of the reported core" (seed: u16) {
@@ -48,8 +47,8 @@ test "the center, covariance and distances are those of the reported core" (seed
 test "a row right at the cutoff isn't flagged, and one just past it is" {
   rows = samples.correlated(2, 20, 2, 0.5)
   distance = find(rows, 0.2).distances[7]
-  expect not find(rows, 0.2, :distance(distance)).flagged_rows().has(7)
-  expect find(rows, 0.2, :distance(distance.nextafter(0.0))).flagged_rows().has(7)
+  expect not flagged_rows(find(rows, 0.2, :distance(distance))).has(7)
+  expect flagged_rows(find(rows, 0.2, :distance(distance.nextafter(0.0)))).has(7)
 }
 
 test "wild rows that fill the bad share don't move the center at all" {
@@ -57,7 +56,7 @@ test "wild rows that fill the bad share don't move the center at all" {
   wild = each(100.0, -9.97e36, F64.max_value())
   for edit row in rows[..45] { row = [wild, wild, wild] }
   report = find(rows, 0.45)
-  expect report.flagged_rows() == samples.first_rows(45)
+  expect flagged_rows(report) == samples.first_rows(45)
   expect plain.are_near(report.center, plain.mean(rows[45..]), 1e-13)
 }
 

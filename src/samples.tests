@@ -89,6 +89,10 @@ fn flattened(take rows: List<List<F64>>, column: Int) -> List<List<F64>> {
   rows
 }
 
+pub fn floats(rows: [List<Int>]) -> List<List<F64>> {
+  rows.map(row => row.map(value => F64(value)))
+}
+
 pub const scores: List<List<Int>> = [
   [10, 11, 10],
   [12, 12, 13],

@@ -4,9 +4,10 @@ import outliers { Report, find, find_with_gaps }
 import random
 import ../src/plain
 import ../src/samples
+import ./reports { equations, rounded_outliers }
 
 // Goods, shipping and their total. The last order is ten times the rest.
-const orders = [
+const twelve_orders = [
   [52.5, 3.1, 55.6],
   [53.1, 8.3, 61.4],
   [59.3, 4.1, 63.4],
@@ -21,33 +22,31 @@ const orders = [
   [500.0, 5.0, 505.0],
 ]
 
-fn with_balances() -> List<List<F64>> { orders.map(row => row[..] + [row[2] - (row[0] + row[1])]) }
-
-fn Report.flagged(self) -> List<(Int, F64)> {
-  @outliers.map(outlier => (outlier.row, outlier.distance.round_to(4)))
+fn with_balances() -> List<List<F64>> {
+  twelve_orders.map(row => row[..] + [row[2] - (row[0] + row[1])])
 }
 
 test "rounding in a balance flags no row, and doesn't hide a large order" {
   rows = with_balances()
   expect rows.count(row => row[3] != 0.0) == 3
-  expect find(rows, 0.25).flagged() == [(11, 26.4596)]
+  expect rounded_outliers(find(rows, 0.25)) == [(11, 26.4596)]
   expect find(rows, 0.25).center[0].round_to(4) == 35.0111
-  expect find(rows, 0.1).flagged() == [(11, 24.1013)]
-  expect find(rows, 0.4, :count(1)).flagged() == [(11, 18.4768)]
+  expect rounded_outliers(find(rows, 0.1)) == [(11, 24.1013)]
+  expect rounded_outliers(find(rows, 0.4, :count(1))) == [(11, 18.4768)]
 }
 
 test "each of two balances gets its own plane" {
   report = find(with_balances().map(row => row + [row[0] - (row[2] - row[1])]), 0.25)
-  expect report.planes.map(plane => plane.equation(["goods", "shipping", "total", "a", "b"]))
+  expect equations(report, ["goods", "shipping", "total", "a", "b"])
     == ["total = goods + shipping", "a = 0", "b = 0"]
-  expect report.flagged() == [(11, 26.4596)]
+  expect rounded_outliers(report) == [(11, 26.4596)]
 }
 
 test "a row with gaps has its balance's rounding cleared, but not a real balance" {
   rows = samples.with_gaps(with_balances())
     + [[none, none, none, 7e-15], [none, none, none, 0.0005], [40.0, 5.0, 45.0, none]]
   report = find_with_gaps(rows, 0.25)
-  expect report.flagged() == [(11, 26.4596), (13, F64.infinity())]
+  expect rounded_outliers(report) == [(11, 26.4596), (13, F64.infinity())]
   expect report.distances[12] == 0.0 and report.distances[14].round_to(4) == 0.3034
   expect report.estimates.map(each => (each.row, each.column, each.value.round_to(4)))
     == [(12, 0, 35.0111), (12, 1, 4.9222), (12, 2, 39.9333), (14, 3, 0.0)]
@@ -57,7 +56,7 @@ test "a balance of a cent still counts" {
   var rows = with_balances()
   rows[6][3] = 0.01
   report = find(rows, 0.25)
-  expect report.flagged() == [(6, F64.infinity()), (11, 26.4596)]
+  expect rounded_outliers(report) == [(6, F64.infinity()), (11, 26.4596)]
   suspects = report.outliers[0].suspects
   expect suspects.map(each => (each.column, each.distance.round_to(4), each.expected))
     == [(3, 2.0357, 0.0)]
@@ -65,8 +64,8 @@ test "a balance of a cent still counts" {
 
 test "so does a column that's in tiny units" {
   weights = [3, 5, 4, 2, 6, 3, 50, 4, 4, 5, 3, 4]
-  rows = List.filled_by(12, row => orders[row][..] + [F64(weights[row]) * 1e-20])
-  expect find(rows, 0.25).flagged() == [(6, 45.4359), (11, 22.6564)]
+  rows = List.filled_by(12, row => twelve_orders[row][..] + [F64(weights[row]) * 1e-20])
+  expect rounded_outliers(find(rows, 0.25)) == [(6, 45.4359), (11, 22.6564)]
 }
 
 test "and a yes/no column beside large times" {
@@ -76,7 +75,7 @@ test "and a yes/no column beside large times" {
     copy [start, start + wait, wait, F64(Int(row == 2 or row == 7))][..]
   })
 
-  expect find(rows, 0.2).flagged() == [(2, F64.infinity()), (7, F64.infinity())]
+  expect rounded_outliers(find(rows, 0.2)) == [(2, F64.infinity()), (7, F64.infinity())]
 }
 
 // Ways to work out a balance. The second seldom gives exactly 0.
@@ -158,7 +157,7 @@ test "a cent or a yes among zeros is off their plane, however large the other va
   (size, value) = (F64(10).powi(each(0..20)), each(0.01, -0.01, 1.0))
   var rows = samples.correlated(1, 20, 1, 0.0).map(row => copy [size * (5.0 + row[0]), 0.0][..])
   rows[3][1] = value
-  expect find(rows, 0.2, :distance(100.0)).flagged() == [(3, F64.infinity())]
+  expect rounded_outliers(find(rows, 0.2, :distance(100.0))) == [(3, F64.infinity())]
 }
 
 test "a column gives the same distances in any tiny units, even with some zeros" (seed: u32) {
@@ -175,7 +174,7 @@ test "a column gives the same distances in any tiny units, even with some zeros"
 
 test "a column that's mostly 0 counts too, if its values aren't the size of any rounding" {
   value = each(1e-9, 1e-12, 1e-20, 1e-100)
-  var rows = orders.map(row => row[..] + [0.0])
+  var rows = twelve_orders.map(row => row[..] + [0.0])
   rows[6][3] = value
-  expect find(rows, 0.25).flagged() == [(6, F64.infinity()), (11, 26.4596)]
+  expect rounded_outliers(find(rows, 0.25)) == [(6, F64.infinity()), (11, 26.4596)]
 }

@@ -2,6 +2,7 @@
 import outliers { find }
 import random
 import ../src/samples
+import ./reports { flagged_rows }
 
 // Returns normal rows, whose first ones are a tight clump that's moved along one column.
 fn with_moved_clump(
@@ -22,7 +23,7 @@ fn with_moved_clump(
 
 test "a clump that's ten standard deviations out in one column is flagged" {
   report = find(with_moved_clump(each(0..3), 10, 60, 0, 10.0), 0.45)
-  expect report.outliers.map(outlier => outlier.row).first_items(60) == samples.first_rows(60)
+  expect flagged_rows(report).first_items(60) == samples.first_rows(60)
 }
 
 // Whether a drawn clump of up to a third of the rows gets into the core from at least that far out.

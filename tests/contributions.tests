@@ -3,6 +3,7 @@ import outliers { Outlier, find, find_with_gaps }
 import random
 import ../src/plain
 import ../src/samples { gap, with_gaps }
+import ./reports { rounded_shares }
 
 fn columns_of(outlier: Outlier) -> List<Int> { outlier.contributions.map(each => each.column) }
 
@@ -60,10 +61,6 @@ test "each plane that a row is off counts equally" {
   expect outlier.contributions.map(each => (each.column, each.share)) == [(1, 0.5), (3, 0.5)]
 }
 
-fn Outlier.rounded_shares(self) -> List<(Int, F64)> {
-  @contributions.map(each => (each.column, each.share.round_to(4)))
-}
-
 // Goods, their tax and weight. The last weight is odd.
 const parcels: List<List<F64>> = [
   [45.6, 8.66, 4.0],
@@ -82,9 +79,9 @@ test "goods and their tax aren't blamed for an odd weight" {
   report = find_with_gaps(with_gaps(parcels + [[29.8, 56.6, gap]]), 0.1)
   [heavy, overtaxed] = report.outliers else panic("two rows are flagged")
   expect heavy.row == 9 and heavy.distance.round_to(4) == 10.9026
-  expect heavy.rounded_shares() == [(2, 0.7054), (0, 0.1475), (1, 0.1471)]
+  expect rounded_shares(heavy) == [(2, 0.7054), (0, 0.1475), (1, 0.1471)]
   expect heavy.suspects.map(each => (each.column, each.distance.round_to(4))) == [(2, 0.7922)]
-  expect overtaxed.rounded_shares() == [(1, 0.9626), (0, 0.0374)]
+  expect rounded_shares(overtaxed) == [(1, 0.9626), (0, 0.0374)]
 }
 
 test "nor with a gross column, which gets a share only if it stands in for a gap" {
@@ -93,7 +90,7 @@ test "nor with a gross column, which gets a share only if it stands in for a gap
   flagged = find_with_gaps(with_gaps(rows), 0.1).outliers
   expect flagged.map(each => (each.row, each.distance.round_to(4)))
     == [(9, 10.9026), (10, 10.9026), (11, 10.9026)]
-  expect flagged.map(each => each.rounded_shares()) == [
+  expect flagged.map(each => rounded_shares(each)) == [
     [(2, 0.7054), (0, 0.1475), (1, 0.1471)],
     [(2, 0.7054), (0, 0.1475), (1, 0.1471)],
     [(2, 0.7053), (3, 0.1475), (1, 0.1472)],

@@ -3,6 +3,7 @@ import outliers { find, find_with_gaps }
 import random
 import ../src/plain
 import ../src/samples
+import ./reports { equations, flagged_rows }
 
 test "fill values that outnumber the bad share are refused, and not taken for a plane" {
   var rows = samples.correlated(1, 100, 3, 0.5)
@@ -25,7 +26,7 @@ test "a fill value in the core gives no false plane at any size, and is refused 
 test "a true plane is reported, though one core row is ten billion times the rest" {
   var rows = samples.correlated(1, 100, 1, 0.0).map(row => row + [2.0 * row[0]])
   rows[0] = [1e10, 2e10]
-  expect find(rows, 0.0).planes.map(plane => plane.equation(["a", "b"])) == ["b = 2 * a"]
+  expect equations(find(rows, 0.0), ["a", "b"]) == ["b = 2 * a"]
 }
 
 test "fill values in the core don't make times that are hours apart pass for equal" {
@@ -44,7 +45,7 @@ test "a true plane is reported, though most balances are 0 but for rounding" {
   var balances = samples.correlated(1, 100, 1, 0.0).flatten()
   for edit balance in balances[..55] { balance = 0.1 + 0.2 - 0.3 }
   report = find(balances.map(balance => copy [balance, 1.2 * balance][..]), 0.1)
-  expect report.planes.map(plane => plane.equation(["net", "gross"])) == ["gross = 1.2 * net"]
+  expect equations(report, ["net", "gross"]) == ["gross = 1.2 * net"]
 }
 
 test "and though most prices are one value but for rounding, and one is a million" {
@@ -76,7 +77,7 @@ test "a plane that every row obeys is reported, however their sizes differ" (see
   var rng = random.new(seed)
   factor = F64(11 + rng.below(90)) / 10.0
   report = find(overfilled(edit rng, 1).map(row => row + [factor * row[0]]), 0.1)
-  expect report.planes.map(plane => plane.equation(["a", "b"])) == ["b = {factor} * a"]
+  expect equations(report, ["a", "b"]) == ["b = {factor} * a"]
 }
 
 test "a covariance that would overflow or vanish is refused" {
@@ -267,7 +268,7 @@ test "fill values stay out of the core, though they line up with many good rows"
   ratings = List.filled_by(12, row => copy [F64(firsts[row]), F64(seconds[row])][..])
   report = find(List<List<F64>>.filled(6, [fill, fill]) + ratings, 0.34)
   expect plain.are_near(report.center, plain.mean(ratings), 1e-13)
-  expect report.outliers.map(outlier => outlier.row) == samples.first_rows(6)
+  expect flagged_rows(report) == samples.first_rows(6)
 }
 
 test "fill values in a column of one value don't drag the center away" {
@@ -285,7 +286,7 @@ test "fill values among zeros stay out of the core, beside a yes/no column" {
 
   report = find(rows, 0.2)
   expect report.center[2] == 0.0
-  expect report.planes.map(plane => plane.equation(["a", "b", "c"])) == ["c = 0"]
+  expect equations(report, ["a", "b", "c"]) == ["c = 0"]
   for row in spoiled {
     expect not report.core.has(row)
     expect report.outliers.any(outlier => outlier.row == row and outlier.distance == F64.infinity())

@@ -3,6 +3,7 @@ import outliers { Plane, find }
 import random
 import ../src/plain
 import ../src/samples
+import ./reports { equations, flagged_rows }
 
 fn miss(plane: Plane, row: [F64]) -> F64 {
   (
@@ -14,9 +15,8 @@ test "a plane that most rows obey is reported, and the rows that break it are fl
   var rows = samples.on_a_plane(seed, 100)
   for row in 0..10 { rows[row][3] += 0.01 * F64(row + 1) }
   report = find(rows, 0.25, :distance(1e6))
-  expect report.planes.map(plane => plane.equation(["a", "b", "c", "d"]))
-    == ["d = 2 * a - 3 * c + 5"]
-  expect report.outliers.map(outlier => outlier.row) == samples.first_rows(10)
+  expect equations(report, ["a", "b", "c", "d"]) == ["d = 2 * a - 3 * c + 5"]
+  expect flagged_rows(report) == samples.first_rows(10)
   expect report.log_determinants.last() == -F64.infinity()
 }
 
@@ -44,7 +44,7 @@ test "a row is on a plane if it misses in the 13th digit, and off it if it misse
   rows[0][3] += 1e-13 * miss
   rows[1][3] += 6e-13 * miss
   report = find(rows, 0.25, :distance(1e6))
-  expect report.planes.size == 1 and report.outliers.map(outlier => outlier.row) == [1]
+  expect report.planes.size == 1 and flagged_rows(report) == [1]
 }
 
 test "a row that's far along a plane is held to as many digits of its own terms" {
@@ -99,16 +99,16 @@ test "a constant column and a repeated one change no distance" {
   rows = samples.with_clump(1, 60, 2, 8)
   plain_report = find(rows, 0.25)
   padded = find(rows.map(row => row + [0.1, row[0]]), 0.25)
-  expect padded.planes.map(plane => plane.equation(["a", "b", "c", "d"])) == ["c = 0.1", "d = a"]
+  expect equations(padded, ["a", "b", "c", "d"]) == ["c = 0.1", "d = a"]
   expect plain.are_near(padded.distances, plain_report.distances, 1e-12)
   expect padded.cutoff == plain_report.cutoff
 }
 
 test "a core of identical rows flags every other row" {
   report = find([[1.5, 0.0], [1.5, 0.0], [1.5, 1e-9], [1.5, 0.0], [1.5, 0.0]], 0.2)
-  expect report.planes.map(plane => plane.equation(["a", "b"])) == ["a = 1.5", "b = 0"]
+  expect equations(report, ["a", "b"]) == ["a = 1.5", "b = 0"]
   expect report.distances == [0.0, 0.0, F64.infinity(), 0.0, 0.0]
-  expect report.outliers.map(outlier => outlier.row) == [2]
+  expect flagged_rows(report) == [2]
 }
 
 // Returns the number of dimensions that rows of small integers span, by exact elimination.

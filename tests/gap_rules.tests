@@ -4,6 +4,7 @@ import outliers { Cutoff, Outlier, Report, find, find_with_gaps }
 import random
 import ../src/plain
 import ../src/samples { Kind, punched, with_gaps }
+import ./reports { flagged_rows }
 
 fn is_complete(values: [F64?]) -> Bool { values.all(value => value is not none) }
 
@@ -91,7 +92,7 @@ test "a row is flagged by its own cutoff, and explained by its own columns" (
   rows = drawn_table(kind, seed)
   report = find_with_gaps(rows, 0.2, drawn_cutoff(seed))
   far_rows = samples.first_rows(45).filter(row => report.distances[row] > report.cutoffs[row])
-  expect report.outliers.map(each => each.row) == far_rows
+  expect flagged_rows(report) == far_rows
   for outlier in report.outliers {
     (values, cutoff) = (rows[outlier.row], report.cutoffs[outlier.row])
     expect math.sum_of(outlier.contributions, each => each.share).is_near(1.0, 1e-12)

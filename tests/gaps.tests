@@ -1,19 +1,8 @@
 // Worked examples of tables with missing values.
-import outliers { Cell, Outlier, Problem, Report, Shortage, find, find_with_gaps }
-import ../src/samples { gap, orders, scores, with_gaps }
-
-fn floats(rows: [List<Int>]) -> List<List<F64>> { rows.map(row => row.map(value => F64(value))) }
-
-fn Report.rounded_estimates(self, row: Int) -> List<(Int, F64)> {
-  @estimates.filter(each => each.row == row).map(each => (each.column, each.value.round_to(4)))
-}
-
-fn Outlier.rounded_suspects(self) -> List<(Int, F64, F64)> {
-  @suspects.map(each => (each.column, each.distance.round_to(4), each.expected.round_to(4)))
-}
-
-fn Outlier.rounded_shares(self) -> List<(Int, F64)> {
-  @contributions.map(each => (each.column, each.share.round_to(4)))
+import outliers { Cell, Problem, Report, Shortage, find, find_with_gaps }
+import ../src/samples { floats, gap, orders, scores, with_gaps }
+import ./reports {
+  equations, flagged_rows, rounded_estimates, rounded_outliers, rounded_shares, rounded_suspects,
 }
 
 fn scores_with_gaps() -> List<List<F64>> {
@@ -37,11 +26,11 @@ test "rows with gaps are measured, estimated and flagged among the others" {
     (3, 2, 18.0),
   ]
 
-  expect report.outliers.map(each => each.row) == [1, 2, 13]
-  expect report.outliers[0].rounded_shares() == [(0, 1.0)]
-  expect report.outliers[0].rounded_suspects() == [(0, 0.0, 18.0), (1, 1.1411, 24.65)]
-  expect report.outliers[1].rounded_suspects() == [(2, 0.0, 18.0)]
-  expect report.outliers[2].rounded_suspects() == [(1, 1.2516, 24.8158)]
+  expect flagged_rows(report) == [1, 2, 13]
+  expect rounded_shares(report.outliers[0]) == [(0, 1.0)]
+  expect rounded_suspects(report.outliers[0]) == [(0, 0.0, 18.0), (1, 1.1411, 24.65)]
+  expect rounded_suspects(report.outliers[1]) == [(2, 0.0, 18.0)]
+  expect rounded_suspects(report.outliers[2]) == [(1, 1.2516, 24.8158)]
 
   alone = find(scores_with_gaps()[4..], 0.15, :distance(3.0))
   expect alone.outliers[0].suspects == report.outliers[2].suspects
@@ -61,7 +50,7 @@ test "wild rows with gaps change nothing for the others, however many they are" 
   expect report.outliers.size == 23
   for at, outlier in report.outliers[3..] {
     expect outlier.row == 14 + at and outlier.distance == F64.infinity()
-    expect outlier.rounded_suspects() == [(0, 1.2141, 25.3302)]
+    expect rounded_suspects(outlier) == [(0, 1.2141, 25.3302)]
   }
 }
 
@@ -72,36 +61,36 @@ fn report_on(complete: [List<F64>], last: [F64]) -> Report {
 
 test "estimates keep a row on the plane" {
   one = report_on(floats(orders), [100.0, gap, 110.0, 4.0])
-  expect one.distances[9].round_to(4) == 1.2246 and one.rounded_estimates(9) == [(1, 10.0)]
+  expect one.distances[9].round_to(4) == 1.2246 and rounded_estimates(one, 9) == [(1, 10.0)]
   two = report_on(floats(orders), [100.0, gap, gap, 4.0])
   expect two.distances[9].round_to(4) == 0.9749
-  expect two.rounded_estimates(9) == [(1, 8.6139), (2, 108.6139)]
+  expect rounded_estimates(two, 9) == [(1, 8.6139), (2, 108.6139)]
   expect one.outliers.is_empty() and two.outliers.is_empty()
 }
 
 test "a row is flagged if the plane needs an odd value in its gap" {
   report = report_on(floats(orders), [100.0, gap, 89.0, 4.0])
-  expect report.distances[9].round_to(4) == 10.5302 and report.rounded_estimates(9) == [(1, -11.0)]
-  expect report.outliers[0].rounded_suspects() == [(0, 0.0, 80.0), (2, 0.9749, 108.6139)]
+  expect report.distances[9].round_to(4) == 10.5302 and rounded_estimates(report, 9) == [(1, -11.0)]
+  expect rounded_suspects(report.outliers[0]) == [(0, 0.0, 80.0), (2, 0.9749, 108.6139)]
 }
 
 test "a row that breaks an equation among its own columns is infinitely far, with no estimate" {
   report = report_on(floats(orders), [100.0, 10.0, 89.0, gap])
   expect report.distances[9] == F64.infinity() and report.estimates.is_empty()
-  expect report.outliers[0].rounded_shares() == [(0, 0.9524), (1, 0.0476)]
-  expect report.outliers[0].rounded_suspects() == [(0, 0.5216, 79.0), (2, 1.2204, 110.0)]
+  expect rounded_shares(report.outliers[0]) == [(0, 0.9524), (1, 0.0476)]
+  expect rounded_suspects(report.outliers[0]) == [(0, 0.5216, 79.0), (2, 1.2204, 110.0)]
 }
 
 test "and so is one that breaks an equation which comes from combining planes" {
   bills = floats(orders).map(row => row[..3] + [row[2] + 5.0])
   good = report_on(bills, [gap, gap, 110.0, 115.0])
   expect good.distances[9].round_to(4) == 1.0217
-  expect good.rounded_estimates(9) == [(0, 101.2796), (1, 8.7204)]
+  expect rounded_estimates(good, 9) == [(0, 101.2796), (1, 8.7204)]
 
   bad = report_on(bills, [gap, gap, 110.0, 116.0])
   expect bad.distances[9] == F64.infinity() and bad.estimates.is_empty()
-  expect bad.outliers[0].rounded_shares() == [(3, 0.5116), (2, 0.4884)]
-  expect bad.outliers[0].rounded_suspects() == [(3, 1.0217, 115.0), (2, 1.0703, 111.0)]
+  expect rounded_shares(bad.outliers[0]) == [(3, 0.5116), (2, 0.4884)]
+  expect rounded_suspects(bad.outliers[0]) == [(3, 1.0217, 115.0), (2, 1.0703, 111.0)]
 }
 
 test "a column's units and sign change only the values that are expected in it" {
@@ -110,12 +99,11 @@ test "a column's units and sign change only the values that are expected in it" 
   var rows = floats(scores) + odd
   for edit row in rows { row[1] *= factor }
   report = find_with_gaps(with_gaps(rows), 0.2, :distance(3.0))
-  expect report.outliers.map(each => (each.row, each.distance.round_to(4)))
-    == [(9, 7.4697), (10, 7.4697), (11, 6.8254)]
-  expect report.rounded_estimates(11) == [(2, 21.8889)]
+  expect rounded_outliers(report) == [(9, 7.4697), (10, 7.4697), (11, 6.8254)]
+  expect rounded_estimates(report, 11) == [(2, 21.8889)]
   for outlier in report.outliers[..2] {
-    expect outlier.rounded_shares() == [(0, 0.6866), (2, 0.3134)]
-    expect outlier.rounded_suspects() == [(1, 1.1676, expected)]
+    expect rounded_shares(outlier) == [(0, 0.6866), (2, 0.3134)]
+    expect rounded_suspects(outlier) == [(1, 1.1676, expected)]
   }
 }
 
@@ -123,8 +111,8 @@ test "beside identical rows, a row with gaps is flagged only if a value differs"
   rows = List<List<F64?>>.filled(4, [1.5, 2.0]) + [[1.5, none], [none, 3.0], [none, none]]
   report = find_with_gaps(rows, 0.0, :count(0))
   expect report.cutoff == 0.0
-  expect report.outliers.map(each => (each.row, each.distance)) == [(5, F64.infinity())]
-  expect report.outliers[0].rounded_suspects() == [(1, 0.0, 2.0)]
+  expect rounded_outliers(report) == [(5, F64.infinity())]
+  expect rounded_suspects(report.outliers[0]) == [(1, 0.0, 2.0)]
   expect report.estimates.map(each => (each.row, each.column, each.value))
     == [(4, 1, 2.0), (6, 0, 1.5), (6, 1, 2.0)]
 }
@@ -135,13 +123,11 @@ test "a temperature in any one of three scales gives the other two" {
   )
   rows = complete + [[gap, 212.0, gap], [gap, 68.0, 293.15], [20.0, 86.0, 293.15]]
   report = find_with_gaps(with_gaps(rows), 0.1, :distance(3.0))
-  expect report.planes.map(plane => plane.equation(["c", "f", "k"]))
-    == ["f = 1.8 * c + 32", "k = c + 273.15"]
-  expect report.outliers.map(each => (each.row, each.distance.round_to(4)))
-    == [(9, 5.7526), (11, F64.infinity())]
-  expect report.rounded_estimates(9) == [(0, 100.0), (2, 373.15)]
-  expect report.distances[10].round_to(4) == 0.4628 and report.rounded_estimates(10) == [(0, 20.0)]
-  expect report.outliers[1].rounded_suspects() == [(1, 0.4628, 68.0)]
+  expect equations(report, ["c", "f", "k"]) == ["f = 1.8 * c + 32", "k = c + 273.15"]
+  expect rounded_outliers(report) == [(9, 5.7526), (11, F64.infinity())]
+  expect rounded_estimates(report, 9) == [(0, 100.0), (2, 373.15)]
+  expect report.distances[10].round_to(4) == 0.4628 and rounded_estimates(report, 10) == [(0, 20.0)]
+  expect rounded_suspects(report.outliers[1]) == [(1, 0.4628, 68.0)]
 }
 
 test "rows with gaps add nothing to the bad share" {
@@ -152,10 +138,10 @@ test "rows with gaps add nothing to the bad share" {
 
   report = find_with_gaps(with_gaps(rows), 0.2)
   expect report.core == [0, 1, 2, 3, 4, 5, 6, 7, 8]
-  expect report.outliers.map(each => each.row) == [9, 10]
+  expect flagged_rows(report) == [9, 10]
   for row in 11..21 {
     expect report.distances[row].round_to(4) == 1.1676
-    expect report.rounded_estimates(row) == [(1, 24.8158)]
+    expect rounded_estimates(report, row) == [(1, 24.8158)]
   }
 }
 

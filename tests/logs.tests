@@ -1,14 +1,13 @@
 // Logs whose small columns are tied to large times, and so carry those times' rounding.
-import outliers { Report, find, find_with_gaps }
+import outliers { find, find_with_gaps }
 import random
 import ../src/matrix { Matrix }
 import ../src/plain
 import ../src/samples
 import ../src/shape { Shape }
+import ./reports { equations, rounded_outliers }
 
 const names = ["start", "wait", "end", "elapsed"]
-
-fn Report.equations(self) -> List<Text> { @planes.map(plane => plane.equation(names)) }
 
 fn entry(start: F64, wait: F64) -> List<F64> {
   end = start + wait
@@ -21,7 +20,7 @@ fn steady_log() -> List<List<F64>> {
 
 test "a log has both of its planes, with every row on them" {
   report = find(steady_log(), 0.1)
-  expect report.equations() == ["end = start + wait", "elapsed = wait"]
+  expect equations(report, names) == ["end = start + wait", "elapsed = wait"]
   expect report.distances.all(distance => distance.is_finite())
   expect report.outliers.is_empty()
 }
@@ -30,15 +29,15 @@ test "a row whose elapsed time is a second out is the only one off them" {
   var rows = steady_log()
   rows[7][3] += 1.0
   report = find(rows, 0.1)
-  expect report.equations() == ["end = start + wait", "elapsed = wait"]
-  expect report.outliers.map(outlier => (outlier.row, outlier.distance)) == [(7, F64.infinity())]
+  expect equations(report, names) == ["end = start + wait", "elapsed = wait"]
+  expect rounded_outliers(report) == [(7, F64.infinity())]
 }
 
 test "a tiny, unrelated column isn't taken for the times' rounding" {
   var rows = steady_log()
   for i, edit row in rows { row[3] = F64(i * i % 13) * 1e-8 }
   report = find(rows, 0.1)
-  expect report.equations() == ["end = start + wait"]
+  expect equations(report, names) == ["end = start + wait"]
   expect report.outliers.is_empty()
 }
 
@@ -136,7 +135,7 @@ test "an equation that's free of the times' rounding is still held to its own di
   rows[7][3] += 1e-5
   report = find(rows, 0.1)
   expect report.planes.size == 2 and report.planes[1].tolerance < 1e-11
-  expect report.outliers.map(outlier => (outlier.row, outlier.distance)) == [(7, F64.infinity())]
+  expect rounded_outliers(report) == [(7, F64.infinity())]
 }
 
 test "a second clock that differs by more than the times' rounding gets no plane" (seed: u32) {

@@ -1,6 +1,7 @@
 // Tables with a column that's mostly one value, but for the rounding of working it out.
 import outliers { find }
 import random
+import ./reports { flagged_rows }
 
 test "the last bit of one tax rate doesn't let a wild row into the core" {
   rows: List<List<F64>> = [
@@ -20,7 +21,7 @@ test "the last bit of one tax rate doesn't let a wild row into the core" {
 
   report = find(rows, 0.25)
   expect not report.core.has(11) and report.center[2] < 10.0
-  expect report.outliers.map(outlier => outlier.row) == [11] and report.distances[11] > 1e8
+  expect flagged_rows(report) == [11] and report.distances[11] > 1e8
 }
 
 test "nor do the last bits of a thousand" {

@@ -2,22 +2,15 @@
 import outliers { Outlier, find }
 import random
 import ../src/plain
-import ../src/samples { Kind, orders, scores }
-
-fn Outlier.rounded_suspects(self) -> List<(Int, F64)> {
-  @suspects.map(each => (each.column, each.distance.round_to(4)))
-}
-
-fn Outlier.rounded_shares(self) -> List<(Int, F64)> {
-  @contributions.map(each => (each.column, each.share.round_to(3)))
-}
+import ../src/samples { Kind, floats, orders, scores }
+import ./reports { flagged_rows, rounded_shares, rounded_suspects }
 
 // Adds a tenth row to nine good ones, and returns it as the only outlier.
 fn outlier_among(good: [List<Int>], last: [F64]) -> Outlier {
-  rows = good.map(row => row.map(value => F64(value))) + [copy last]
+  rows = floats(good) + [copy last]
   report = find(rows, 0.1, :distance(3.0))
   expect report.core == samples.first_rows(9)
-  expect report.outliers.map(outlier => outlier.row) == [9]
+  expect flagged_rows(report) == [9]
   report.outliers[0]
 }
 
@@ -37,16 +30,18 @@ const people: List<List<Int>> = [
 test "an ordinary but wrong value is the suspect, though it has no share" {
   outlier = outlier_among(scores, [25.0, 18.0, 25.0])
   expect outlier.distance.round_to(3) == 8.007
-  expect outlier.rounded_shares() == [(0, 0.687), (2, 0.313)]
-  expect outlier.rounded_suspects() == [(1, 1.2516)]
+  expect rounded_shares(outlier) == [(0, 0.6866), (2, 0.3134)]
+  expect rounded_suspects(outlier) == [(1, 1.2516, 24.8158)]
 }
 
 test "either value of an odd pair is a suspect, the nearer first" {
-  expect outlier_among(people, [181.0, 160.0]).rounded_suspects() == [(1, 0.8733), (0, 1.0655)]
+  expect rounded_suspects(outlier_among(people, [181.0, 160.0]))
+    == [(1, 0.8733, 180.9457), (0, 1.0655, 160.132)]
 }
 
 test "a wild value is the only suspect, at the same distance" {
-  expect outlier_among(people, [181.0, each(1e30, 1e300)]).rounded_suspects() == [(1, 0.8733)]
+  expect rounded_suspects(outlier_among(people, [181.0, each(1e30, 1e300)]))
+    == [(1, 0.8733, 180.9457)]
 }
 
 test "a row that no one value accounts for has no suspects" {
@@ -54,42 +49,38 @@ test "a row that no one value accounts for has no suspects" {
   expect outlier.distance.round_to(4) == 6.3352 and outlier.suspects.is_empty()
 }
 
-fn suspects_off_plane(order: [F64]) -> List<(Int, F64)> {
+fn suspects_off_plane(order: [F64]) -> List<(Int, F64, F64)> {
   outlier = outlier_among(orders, order)
   expect outlier.distance == F64.infinity()
-  outlier.rounded_suspects()
+  rounded_suspects(outlier)
 }
 
 test "a row that's off a plane can have suspects, and the plane's own column can be one" {
-  expect suspects_off_plane([100.0, 1.0, 110.0, 4.0]) == [(1, 1.0934)]
-  expect suspects_off_plane([100.0, 10.0, 89.0, 4.0]) == [(0, 0.4701), (2, 1.0934)]
+  expect suspects_off_plane([100.0, 1.0, 110.0, 4.0]) == [(1, 1.0934, 10.0)]
+  expect suspects_off_plane([100.0, 10.0, 89.0, 4.0]) == [(0, 0.4701, 79.0), (2, 1.0934, 110.0)]
   expect suspects_off_plane([100.0, 10.0, 89.0, 40.0]).is_empty()
 }
 
 test "a huge order with an exact total has a cause, but no suspects" {
   outlier = outlier_among(orders, [400.0, 9.0, 409.0, 4.0])
   expect outlier.distance.round_to(4) == 14.2364
-  expect outlier.rounded_shares() == [(0, 1.0)] and outlier.suspects.is_empty()
+  expect rounded_shares(outlier) == [(0, 1.0)] and outlier.suspects.is_empty()
 }
 
 test "a row on the plane can have a suspect outside its equation" {
   outlier = outlier_among(orders, [100.0, 10.0, 110.0, 40.0])
   expect outlier.distance.round_to(4) == 26.8804
-  expect outlier.rounded_suspects() == [(3, 1.0896)]
-}
-
-fn Outlier.rounded_expected(self) -> List<(Int, F64)> {
-  @suspects.map(each => (each.column, each.expected.round_to(4)))
+  expect rounded_suspects(outlier) == [(3, 1.0896, 4.1208)]
 }
 
 test "a suspect has the value that the other columns lead one to expect, whatever its own" {
   outlier = outlier_among(scores, [25.0, each(18.0, 1e300), 25.0])
-  expect outlier.rounded_expected() == [(1, 24.8158)]
+  expect rounded_suspects(outlier) == [(1, 1.2516, 24.8158)]
 }
 
 test "a suspect in an equation is expected to meet it" {
   outlier = outlier_among(orders, [100.0, 10.0, 89.0, 4.0])
-  expect outlier.rounded_expected() == [(0, 79.0), (2, 110.0)]
+  expect rounded_suspects(outlier) == [(0, 0.4701, 79.0), (2, 1.0934, 110.0)]
 }
 
 test "with its expected value, a row is at the suspect's textbook distance" (seed: u32) {

@@ -1,12 +1,9 @@
 // Tables with a column that's close to one of an equation's terms, but isn't in the equation.
 import math
-import outliers { Plane, Report, find_with_gaps }
+import outliers { Plane, find_with_gaps }
 import random
 import ../src/samples { gap, with_gaps }
-
-fn Report.equations(self, names: [Str]) -> List<Text> {
-  @planes.map(plane => plane.equation(names))
-}
+import ./reports { equations, flagged_rows }
 
 test "a rounded tax doesn't put a large entry off the ledger's equation" {
   rows = with_gaps([
@@ -23,10 +20,11 @@ test "a rounded tax doesn't put a large entry off the ledger's equation" {
   ])
 
   report = find_with_gaps(rows, 0.15)
-  expect report.equations(["opening", "amount", "tax", "closing"]) == ["closing = opening + amount"]
+  expect equations(report, ["opening", "amount", "tax", "closing"])
+    == ["closing = opening + amount"]
   expect report.distances[7..].map(each => each.round_to(4)) == [41.4281, 29.5569, F64.infinity()]
   expect report.estimates.map(each => (each.row, each.value.round_to(4))) == [(8, 19.9496)]
-  expect find_with_gaps(rows, 0.15, :distance(1000.0)).outliers.map(each => each.row) == [9]
+  expect flagged_rows(find_with_gaps(rows, 0.15, :distance(1000.0))) == [9]
 }
 
 test "a wrong start doesn't move the estimate of a due time" {
@@ -44,7 +42,7 @@ test "a wrong start doesn't move the estimate of a due time" {
   rows = times.map(row => row.map(time => 1.8e9 + time))
     + [[0.0, 1800000505.0, gap], [1e37, 1800000505.0, gap]]
   report = find_with_gaps(with_gaps(rows), 0.15)
-  expect report.equations(["start", "end", "due"]) == ["due = end + 30.1"]
+  expect equations(report, ["start", "end", "due"]) == ["due = end + 30.1"]
   for row in 8..10 {
     expect report.outliers.any(each => each.row == row and each.distance.is_finite())
     expect report.estimates[row - 8].value.is_near(1800000535.1, 0.001)
@@ -56,7 +54,7 @@ test "nor in any log of 20 such rows" (seed: u32) {
   rows = List.filled_by(20, _ => Record.log.row(1.0, edit rng))
     + [[0.0, 1800000505.0, gap], [1e37, 1800000505.0, gap]]
   report = find_with_gaps(with_gaps(rows), 0.15)
-  expect report.equations(["start", "end", "due"]) == ["due = end + 30.1"]
+  expect equations(report, ["start", "end", "due"]) == ["due = end + 30.1"]
   expect report.estimates.map(each => each.value.is_near(1800000535.1, 0.001)) == [true, true]
 }
 
