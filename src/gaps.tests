@@ -14,7 +14,7 @@ fn drawn_trial(edit rng: random.Rng) -> Trial {
   sure = rng.below(columns.size)
   kept = columns.filter(j => j == sure or rng.chance(0.6))
   table = samples.as_table(rows)
-  narrow = samples.as_table(rows.map(row => kept.map(j => row[j])))
+  narrow = samples.as_table(samples.with_columns(rows, kept))
   Trial {
     fit: Fit { table, shape: Shape(table, core), inflation: 1.5 },
     values: columns.map(j => if kept.has(j) { some(rows[19][j]) } else { none }),

@@ -89,6 +89,19 @@ fn flattened(take rows: List<List<F64>>, column: Int) -> List<List<F64>> {
   rows
 }
 
+// Returns the rows with just these columns, in this order.
+pub fn with_columns(rows: [List<F64>], columns: [Int]) -> List<List<F64>> {
+  rows.map(row => columns.map(column => row[column]))
+}
+
+// Returns the place that each column had before.
+pub fn shuffle_columns(edit rows: List<List<F64>>, edit rng: random.Rng) -> List<Int> {
+  var order = first_rows(rows[0].size)
+  rng.shuffle(edit order)
+  rows = with_columns(rows, order)
+  order
+}
+
 pub fn floats(rows: [List<Int>]) -> List<List<F64>> {
   rows.map(row => row.map(value => F64(value)))
 }

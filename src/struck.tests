@@ -24,7 +24,7 @@ fn measure_last(rows: [List<F64>], missing: [Int]) -> Measured {
 // The same by a new fit, to a table that doesn't have those columns.
 fn refit_last(rows: [List<F64>], missing: [Int]) -> Measured {
   kept = samples.first_rows(rows[0].size).filter(j => not missing.has(j))
-  table = samples.as_table(rows.map(row => kept.map(j => row[j])))
+  table = samples.as_table(samples.with_columns(rows, kept))
   shape = Shape(table, samples.first_rows(rows.size - 1))
   Measured {
     square: shape.squared_distances(table.values)[rows.size - 1],

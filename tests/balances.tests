@@ -1,10 +1,9 @@
 // Tables with a balance: a column that's worked out to be 0, and is so but for rounding.
-import math
 import outliers { Report, find, find_with_gaps }
 import random
 import ../src/plain
 import ../src/samples
-import ./reports { equations, rounded_outliers }
+import ./reports { equations, is_on_planes, rounded_outliers }
 
 // Goods, shipping and their total. The last order is ten times the rest.
 const twelve_orders = [
@@ -125,12 +124,7 @@ test "right orders get the report that balances of exactly 0 would give" (
   report = find(books.worked_out, share)
   expect report.without_tolerances() == find(books.exact, share).without_tolerances()
   for row in 1..books.worked_out.size {
-    is_on_planes = report.planes.all(plane => {
-      (math.dot(plane.coefficients, books.worked_out[row]) - plane.constant).abs()
-        <= plane.tolerance
-    })
-
-    expect report.distances[row].is_finite() == is_on_planes
+    expect report.distances[row].is_finite() == is_on_planes(report, books.worked_out[row])
   }
 }
 

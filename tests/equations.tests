@@ -21,7 +21,7 @@ test "the rounding of large columns doesn't show up as a constant or a factor" {
 }
 
 // Reads an equation whose columns are named x0, x1 and so on, and returns how far a row misses it.
-fn miss(equation: Str, row: [F64]) -> F64 {
+fn miss_of_text(equation: Str, row: [F64]) -> F64 {
   var terms: List<F64> = [-1.0]
   for word in equation.replace("-x", "-1 * x").words() {
     match word {
@@ -55,6 +55,6 @@ test "every core row meets each equation as it's written" (kind: Kind, seed: u32
   expect report.planes.any(plane => plane.column == width)
   for plane in report.planes {
     equation = plane.equation(names)
-    for row in report.core { expect miss(equation, rows[row]) <= plane.tolerance }
+    for row in report.core { expect miss_of_text(equation, rows[row]) <= plane.tolerance }
   }
 }

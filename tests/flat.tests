@@ -1,15 +1,9 @@
 // Flat cores, as a caller sees them.
-import outliers { Plane, find }
+import outliers { find }
 import random
 import ../src/plain
 import ../src/samples
-import ./reports { equations, flagged_rows }
-
-fn miss(plane: Plane, row: [F64]) -> F64 {
-  (
-    plain.total(List.filled_by(row.size, j => plane.coefficients[j] * row[j])) - plane.constant
-  ).abs()
-}
+import ./reports { equations, flagged_rows, is_on_planes, miss }
 
 test "a plane that most rows obey is reported, and the rows that break it are flagged" (seed: u16) {
   var rows = samples.on_a_plane(seed, 100)
@@ -135,7 +129,6 @@ test "in small tables full of ties, a core has just the planes of exact arithmet
   expect report.planes.size == width - exact_dimensions(report.core.map(row => whole[row]))
   expect report.core.all(row => report.distances[row].is_finite())
   for row, values in rows {
-    is_on_planes = report.planes.all(plane => miss(plane, values) <= plane.tolerance)
-    expect report.distances[row].is_finite() == is_on_planes
+    expect report.distances[row].is_finite() == is_on_planes(report, values)
   }
 }

@@ -4,7 +4,7 @@ import outliers { Cutoff, Outlier, Report, find, find_with_gaps }
 import random
 import ../src/plain
 import ../src/samples { Kind, punched, with_gaps }
-import ./reports { flagged_rows }
+import ./reports { filled_in, flagged_rows, is_on_planes }
 
 fn is_complete(values: [F64?]) -> Bool { values.all(value => value is not none) }
 
@@ -107,6 +107,7 @@ test "with its estimates, a row is on the planes and at its distance" (kind: Kin
   free = samples.first_rows(rows[0].size).filter(j => report.planes.all(each => each.column != j))
   center = free.map(j => report.center[j])
   spread = free.map(i => free.map(j => report.covariance[i][j]))
+  filled = filled_in(report, rows)
   for row, values in rows {
     estimates = report.estimates.filter(each => each.row == row)
     is_far = report.distances[row] == F64.infinity()
@@ -114,13 +115,8 @@ test "with its estimates, a row is on the planes and at its distance" (kind: Kin
     expect estimates.map(each => each.column) == gaps
     if gaps.is_empty() { continue }
 
-    var filled = values.map(value => value else 0.0)
-    for each in estimates { filled[each.column] = each.value }
-    for plane in report.planes {
-      expect (math.dot(plane.coefficients, filled) - plane.constant).abs() <= plane.tolerance
-    }
-
-    square = plain.total(plain.distance_terms(free.map(j => filled[j]), center, spread))
+    expect is_on_planes(report, filled[row])
+    square = plain.total(plain.distance_terms(free.map(j => filled[row][j]), center, spread))
     expect plain.are_near([square], [report.distances[row].powi(2)], plain.rounding(center, spread))
   }
 }

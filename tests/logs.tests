@@ -5,7 +5,7 @@ import ../src/matrix { Matrix }
 import ../src/plain
 import ../src/samples
 import ../src/shape { Shape }
-import ./reports { equations, rounded_outliers }
+import ./reports { equations, filled_in, miss, rounded_outliers }
 
 const names = ["start", "wait", "end", "elapsed"]
 
@@ -79,9 +79,8 @@ fn drawn_log(recipe: Recipe, edit rng: random.Rng) -> List<List<F64>> {
     recipe.row(start, wait, (40.0 * rng.float()).round_to(places))
   })
 
-  var order = samples.first_rows(rows[0].size)
-  rng.shuffle(edit order)
-  rows.map(row => order.map(column => row[column]))
+  _ = samples.shuffle_columns(edit rows, edit rng)
+  rows
 }
 
 test "rows that obey some equations but for rounding get just those planes, and are all on them" (
@@ -99,16 +98,13 @@ test "rows that obey some equations but for rounding get just those planes, and 
 test "every row meets both planes' tolerances, whatever the columns' order" {
   var order = samples.first_rows(4)
   for at in 0..3 { order.swap(at, each(at..4)) }
-  rows = steady_log()[..each(30, 40)].map(row => order.map(column => row[column]))
+  rows = samples.with_columns(steady_log()[..each(30, 40)], order)
   report = find(rows, 0.1)
   expect report.planes.size == 2 and report.outliers.is_empty()
   for plane in report.planes {
     expect plane.coefficients.all(factor => factor == 0.0 or factor.abs() == 1.0)
     expect plane.constant == 0.0 and plane.tolerance < 1e-3
-    for row in rows {
-      terms = List.filled_by(4, j => plane.coefficients[j] * row[j])
-      expect plain.total(terms).abs() <= plane.tolerance
-    }
+    for row in rows { expect miss(plane, row) <= plane.tolerance }
   }
 }
 
@@ -198,8 +194,7 @@ test "and with its estimates, a log's row is on them and at its distance" (
   log = drawn_log(recipe, edit rng)
   rows = samples.with_gaps(log) + log.map(row => samples.punched(row, 0.4, edit rng))
   report = find_with_gaps(rows, 0.2)
-  var filled = rows.map(row => row.map(value => value else 0.0))
-  for each in report.estimates { filled[each.row][each.column] = each.value }
+  filled = filled_in(report, rows)
 
   complete = rows
     .filter(row => row.all(value => value is not none))

@@ -3,6 +3,7 @@ import outliers { Report, find }
 import random
 import ../src/plain
 import ../src/samples { Kind }
+import ./reports { miss }
 
 // Returns the values in the columns that no plane determines.
 fn Report.free_part(self, row: [F64]) -> List<F64> {
@@ -12,14 +13,13 @@ fn Report.free_part(self, row: [F64]) -> List<F64> {
 }
 
 // A sample row is on a plane or well off it, so this doesn't have to trust the reported tolerance.
-fn Report.is_on_planes(self, row: [F64]) -> Bool {
+fn Report.is_near_planes(self, row: [F64]) -> Bool {
   @planes.all(plane => {
-    terms = List.filled_by(row.size, j => plane.coefficients[j] * row[j])
     sizes = List.filled_by(row.size, j => {
-      terms[j].abs() + plane.coefficients[j].abs() * @covariance[j][j].sqrt()
+      plane.coefficients[j].abs() * (row[j].abs() + @covariance[j][j].sqrt())
     })
 
-    plain.total(terms).is_near(plane.constant, 1e-11 * plain.total(sizes))
+    miss(plane, row) <= 1e-11 * plain.total(sizes)
   })
 }
 
@@ -46,7 +46,7 @@ fn check_report(report: Report, rows: [List<F64>]) {
   (center, spread, inner) = (plain.mean(kept), plain.covariance(kept), report.inner_variance())
   rounding = plain.rounding(center, spread)
   for row, values in rows {
-    if report.is_on_planes(values) {
+    if report.is_near_planes(values) {
       square = inner * plain.total(plain.distance_terms(report.free_part(values), center, spread))
       expect report.distances[row].powi(2).is_near(square, rounding * (1.0 + square))
     } else {

@@ -1,9 +1,9 @@
 // Tables with a column that's close to one of an equation's terms, but isn't in the equation.
-import math
-import outliers { Plane, find_with_gaps }
+import outliers { find_with_gaps }
 import random
+import ../src/plain
 import ../src/samples { gap, with_gaps }
-import ./reports { equations, flagged_rows }
+import ./reports { equations, filled_in, flagged_rows, is_on_planes, miss }
 
 test "a rounded tax doesn't put a large entry off the ledger's equation" {
   rows = with_gaps([
@@ -98,12 +98,8 @@ fn drawn(record: Record, edit rng: random.Rng) -> Drawn {
     rows.push(wrong)
   }
 
-  var order = samples.first_rows(rows[0].size)
-  rng.shuffle(edit order)
-  Drawn {
-    rows: rows.map(row => order.map(column => row[column])),
-    unrelated: order.find(0) else panic("every column has a place"),
-  }
+  order = samples.shuffle_columns(edit rows, edit rng)
+  Drawn { rows, unrelated: order.find(0) else panic("every column has a place") }
 }
 
 test "an equation has just its own columns, and every row that obeys it is on it" (
@@ -116,12 +112,6 @@ test "an equation has just its own columns, and every row that obeys it is on it
   [plane] = report.planes else panic("there's one equation")
   for j, coefficient in plane.coefficients { expect (coefficient == 0.0) == (j == unrelated) }
   expect report.distances.all(distance => distance.is_finite())
-}
-
-// Returns how far a row misses an equation, and how far the rounding of its terms could take it.
-fn miss_and_rounding(plane: Plane, row: [F64]) -> (F64, F64) {
-  size = math.sum_of_pairs(plane.coefficients, row, (factor, value) => (factor * value).abs())
-  ((math.dot(plane.coefficients, row) - plane.constant).abs(), 1e-15 * size)
 }
 
 test "a row with its estimates filled in obeys the reported equation, however far out it is" (
@@ -138,12 +128,12 @@ test "a row with its estimates filled in obeys the reported equation, however fa
 
   report = find_with_gaps(rows, 0.25)
   expect report.distances.all(distance => distance.is_finite())
-  var filled = rows.map(row => row.map(value => value else 0.0))
-  for each in report.estimates { filled[each.row][each.column] = each.value }
+  filled = filled_in(report, rows)
   for each in report.estimates {
-    if report.planes[0].coefficients[each.column] == 0.0 { continue }
-    (miss, rounding) = miss_and_rounding(report.planes[0], filled[each.row])
-    expect miss <= report.planes[0].tolerance + rounding
+    (plane, row) = (report.planes[0], filled[each.row])
+    if plane.coefficients[each.column] == 0.0 { continue }
+    expect miss(plane, row)
+      <= plane.tolerance + 1e-15 * plain.size_of_terms(plane.coefficients, [row])
   }
 }
 
@@ -201,9 +191,8 @@ fn with_several_planes(edit rng: random.Rng) -> List<List<F64>> {
     }
   }
 
-  var order = samples.first_rows(rows[0].size)
-  rng.shuffle(edit order)
-  rows.map(row => order.map(column => row[column]))
+  _ = samples.shuffle_columns(edit rows, edit rng)
+  rows
 }
 
 // Tries the last three rows with every choice of gaps.
@@ -213,10 +202,7 @@ fn stays_on_planes(seed: Int) -> Bool {
   width = complete[0].size
   gapped = List.filled_by(1 << width, bits => complete[17..].map(row => samples.lacking(row, bits)))
   report = find_with_gaps(with_gaps(complete) + gapped[1..].flatten(), 0.25)
-  obeys = complete[17..].map(row => {
-    report.planes.all(plane => miss_and_rounding(plane, row).0 <= plane.tolerance)
-  })
-
+  obeys = complete[17..].map(row => is_on_planes(report, row))
   samples.first_rows(3 << width)
     .all(at => report.distances[17 + at].is_finite() or not obeys[at % 3])
 }
