@@ -51,15 +51,6 @@ test "a row right at the cutoff isn't flagged, and one just past it is" {
   expect flagged_rows(find(rows, 0.2, :distance(distance.nextafter(0.0)))).has(7)
 }
 
-test "wild rows that fill the bad share don't move the center at all" {
-  var rows = samples.correlated(3, 100, 3, 0.5)
-  wild = each(100.0, -9.97e36, F64.max_value())
-  for edit row in rows[..45] { row = [wild, wild, wild] }
-  report = find(rows, 0.45)
-  expect flagged_rows(report) == samples.first_rows(45)
-  expect plain.are_near(report.center, plain.mean(rows[45..]), 1e-13)
-}
-
 test "49 copies of a row and any two others are a flat majority of 100, which is the tightest" {
   var rows = samples.correlated(3, 100, 3, 0.5)
   for edit row in rows[..49] { row = [100.0, 100.0, 100.0] }

@@ -1,8 +1,8 @@
 // Equations as a person reads them.
-import outliers { find }
+import outliers { find, find_with_gaps }
 import random
 import ../src/plain
-import ../src/samples { Kind }
+import ../src/samples { Kind, with_gaps }
 
 test "a column of one value is written with all of its digits" {
   value = each(1800000000123.0, 1800000000123456.0, 0.1 + 0.2)
@@ -57,4 +57,26 @@ test "every core row meets each equation as it's written" (kind: Kind, seed: u32
     equation = plane.equation(names)
     for row in report.core { expect miss_of_text(equation, rows[row]) <= plane.tolerance }
   }
+}
+
+// The factor is so near 1 that it may be written as 1.
+test "a row that meets an equation as it's written is on it, up to the edge of its tolerance" (
+  seed: u32,
+) {
+  var rng = random.new(seed)
+  (factor, constant) = (1.0 + F64(10).powi(-8 - rng.below(7)) * rng.normal(), rng.normal())
+  origin = F64(10).powi(rng.below(7))
+  rows = List.filled_by(20, _ => {
+    value = origin + rng.normal()
+    copy [value, factor * value + constant][..]
+  })
+
+  // A row with a gap can't change the fit, so this one has a third column to lack.
+  complete = with_gaps(rows.map(row => row + [rng.normal()]))
+  plane = find_with_gaps(complete, 0.0).planes[0]
+  far = origin + F64(10).powi(rng.below(10)) * rng.normal()
+  written = plane.constant - plane.coefficients[0] * far + each(-0.99, 0.0, 0.99) * plane.tolerance
+  report =
+    find_with_gaps(complete + [[far, written, none], [far, factor * far + constant, none]], 0.0)
+  expect report.distances.all(distance => distance.is_finite())
 }

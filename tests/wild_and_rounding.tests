@@ -1,4 +1,4 @@
-// Tables with a column that's mostly one value, but for the rounding of working it out.
+// Wild rows, beside a column that's mostly one value, but for the rounding of working it out.
 import outliers { find }
 import random
 import ./reports { flagged_rows }
