@@ -9,7 +9,7 @@ const stack_loss = [
   [89, 88, 90, 87, 87, 87, 93, 93, 87, 80, 89, 88, 82, 93, 89, 86, 72, 79, 80, 82, 91],
 ]
 
-test "it finds the stack loss data's tightest cores, and its four known leverage points" {
+test "the stack loss data gets its tightest cores, and its four known leverage points" {
   rows = List.filled_by(21, row => stack_loss.map(column => F64(column[row])))
 
   // These cores come from trying every subset, in exact arithmetic.

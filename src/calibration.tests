@@ -39,12 +39,12 @@ test "a row with gaps in a long table gets the chi-squared cutoff for the dimens
 }
 
 // Student's t with 9 degrees of freedom has 5% in its two tails beyond 2.262157.
-test "with one value and a fit to all of the rows, it gets the textbook's prediction interval" {
+test "a row with one value gets the textbook's prediction interval, if every row is fitted" {
   whole = Calibration { row_count: 10, core_size: 10, dimensions: each(1, 3, 9) }
   expect whole.cutoff_with_gaps(0.05, 1).is_near(2.262157 * F64(1.1).sqrt(), 1e-6)
 }
 
-test "its cutoff is finite at any rate, and rises with its dimensions" {
+test "the cutoff of a row with gaps is finite at any rate, and rises with its dimensions" {
   for row_count in 2..10 {
     for core_size in row_count / 2 + 1..=row_count {
       small = Calibration { row_count, core_size, dimensions: core_size - 1 }

@@ -17,7 +17,7 @@ test "beta quantiles match the printed tables of the F distribution" {
   expect f_upper_point(0.025, 10.0, 1e7).is_near(2.048, 5e-4)
 }
 
-test "they match the closed forms, far into the tails" {
+test "quantiles match their closed forms, far into the tails" {
   chance = each(1e-100, 1e-6, 0.3, 0.999)
   expect (chi_squared_quantile(chance, 2) / (-2.0 * (-chance).log1p())).is_near(1.0, 1e-10)
   expect (beta_quantile(chance, 7.0, 1.0) / chance.pow(1.0 / 7.0)).is_near(1.0, 1e-10)

@@ -41,7 +41,7 @@ test "contributions are as if the row's columns were the only ones, with any pla
   }
 }
 
-test "and so are the candidates for suspects" (seed: u32) {
+test "candidates for suspects are as if the row's columns were the only ones" (seed: u32) {
   var rng = random.new(seed)
   trial = drawn_trial(edit rng)
   found = trial.fit.candidates(trial.values)

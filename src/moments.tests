@@ -1,7 +1,7 @@
 import ./plain
 import ./samples
 
-test "they match the textbook's, for rows that fill any number of blocks" {
+test "moments match the textbook's, for rows that fill any number of blocks" {
   count = each(2, 3, block_size - 1, block_size, block_size + 1, 600)
   rows = samples.correlated(count, 2 * count, 3, 0.7)
     .map(row => { copy [row[0] + 1000.0, row[1] * 50.0, row[2]][..] })

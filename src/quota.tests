@@ -18,7 +18,7 @@ test "distances that differ in their last bit don't tie" {
 
 const levels = [0.0, 5e-324, 0.3, 0.1 + 0.2, 1.0, 7.0, F64.max_value(), far]
 
-test "it matches trying each distance in turn" (picks: List<u8>, drawn: u16) {
+test "a count's cutoff matches trying each distance in turn" (picks: List<u8>, drawn: u16) {
   distances = picks.map(pick => levels[pick % 8])
   tried = levels.filter(level => level == 0.0 or (level.is_finite() and distances.has(level)))
   count = Int(drawn) % (distances.size + 2)

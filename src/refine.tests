@@ -15,7 +15,7 @@ test "no step increases the textbook determinant beyond rounding" (seed: u16) {
   }
 }
 
-test "it ends at a core of its own nearest rows, and its history is true" (seed: u16) {
+test "refinement ends at a core of its own nearest rows, and its history is true" (seed: u16) {
   rows = samples.correlated(seed, 30, 3, 0.6)
   refined = refine(samples.as_table(rows), by_position(30), 18)
   history = refined.log_determinants
@@ -25,7 +25,7 @@ test "it ends at a core of its own nearest rows, and its history is true" (seed:
   expect history[history.size - 1].is_near(reached, 1e-10)
 }
 
-test "it takes the same steps as the textbook's refinement" (seed: u16) {
+test "refinement takes the same steps as the textbook's" (seed: u16) {
   rows = samples.correlated(seed, 60, Int(seed) % 4 + 1, 0.6)
   refined = refine(samples.as_table(rows), by_position(60), 35)
   cores = plain.refinement(rows, samples.first_rows(35))
@@ -34,7 +34,7 @@ test "it takes the same steps as the textbook's refinement" (seed: u16) {
   expect plain.are_near(refined.log_determinants, expected, 1e-11)
 }
 
-test "it sheds the rows that are off a plane, and then tightens within it" {
+test "refinement sheds the rows that are off a plane, and then tightens within it" {
   var rows = samples.on_a_plane(1, 60)
   for row in 0..3 { rows[row][3] += 0.01 * F64(row + 1) }
   refined = refine(samples.as_table(rows), by_position(60), 40)
@@ -55,7 +55,7 @@ fn every_candidate(table: ClearedTable, count: Size) -> List<Refined> {
   starts.guesses(table.values, count).map(guess => refine(table, guess, count))
 }
 
-test "the answer is at least as tight as each core that no other exposes" (seed: u16) {
+test "the chosen core is at least as tight as each one that no other exposes" (seed: u16) {
   table = samples.as_table(samples.correlated(seed, 30, 3, 0.6))
   best = tightest(table, 18).shape.log_determinant()
   candidates = every_candidate(table, 18)

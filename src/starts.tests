@@ -17,7 +17,7 @@ test "each start that looks at how columns relate leaves out a clump of ordinary
   expect first_core(each(Start.all[1..]), samples.with_clump(2, 200, 4, 30), 150)[0] >= 30
 }
 
-test "a few wild rows don't blind those starts to the clump" {
+test "a few wild rows don't hide a clump from the starts that look at how columns relate" {
   var rows = samples.with_clump(2, 200, 4, 20)
   for column in 0..4 { rows[20 + column][column] = F64(10).powi(4 + column) }
   expect first_core(each(Start.all[1..]), rows, 150)[0] >= 24

@@ -114,7 +114,7 @@ test "a plane doesn't fix a column by a term that it only has by rounding" {
   expect samples.first_rows(3000).filter(seed => not times_are_left_free(seed)) == []
 }
 
-test "nor does such a term put a far row off the plane, by way of its estimates" {
+test "a term that a plane only has by rounding doesn't put a far row with gaps off it" {
   for seed in 0..3000 {
     var rng = random.new(seed)
     var rows = List.filled_by(21, _ => {

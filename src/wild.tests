@@ -28,7 +28,7 @@ test "a value among zeros is wild from a size of 1e15, if a core could be all ze
   expect rows(table, 5).is_empty()
 }
 
-test "such values don't hide a wild row when there are too many of them to be bad" {
+test "values of 1e15 among zeros don't hide a wild row when there are too many to be bad" {
   table =
     Matrix(5, [[1e15, 0.0, 0.0, 0.0, 0.0], [0.0, 1e15, 0.0, 0.0, 0.0], [1.0, 2.0, 3.0, 4.0, 1e9]])
   expect rows(table, 4) == [4]

@@ -61,13 +61,13 @@ test "a balance of a cent still counts" {
     == [(3, 2.0357, 0.0)]
 }
 
-test "so does a column that's in tiny units" {
+test "a column in tiny units isn't taken for a balance's rounding" {
   weights = [3, 5, 4, 2, 6, 3, 50, 4, 4, 5, 3, 4]
   rows = List.filled_by(12, row => twelve_orders[row][..] + [F64(weights[row]) * 1e-20])
   expect rounded_outliers(find(rows, 0.25)) == [(6, 45.4359), (11, 22.6564)]
 }
 
-test "and a yes/no column beside large times" {
+test "a yes beside large times isn't taken for a balance's rounding" {
   waits = [20, 35, 12, 28, 41, 17, 30, 24, 38, 26]
   rows = List.filled_by(10, row => {
     (start, wait) = (1.8e12 + 1000.0 * F64(row), F64(waits[row]))
@@ -128,7 +128,7 @@ test "right orders get the report that balances of exactly 0 would give" (
   }
 }
 
-test "and so do those with gaps, even if no complete row shows any rounding" (
+test "balances in rows with gaps count as 0, even if no complete row shows any rounding" (
   formula: Formula,
   seed: u32,
 ) {
@@ -166,7 +166,7 @@ test "a column gives the same distances in any tiny units, even with some zeros"
   expect plain.are_near(find(shrunk, 0.2).distances, find(rows, 0.2).distances, 1e-9)
 }
 
-test "a column that's mostly 0 counts too, if its values aren't the size of any rounding" {
+test "a tiny value among zeros counts, if it isn't the size of any rounding" {
   value = each(1e-9, 1e-12, 1e-20, 1e-100)
   var rows = twelve_orders.map(row => row[..] + [0.0])
   rows[6][3] = value

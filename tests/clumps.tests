@@ -37,7 +37,7 @@ fn lets_clump_in(seed: Int) -> Bool {
 
 // A clump of nearly a third can shrink the other columns' scales so much that the good
 // rows' tails seem as far out as it is.
-test "such a clump hardly ever gets into the core" {
+test "a clump that's far out in one column hardly ever gets into the core" {
   seeds = List.filled_by(1000, i => 655_000 + i)
   expect seeds.filter(seed => lets_clump_in(seed)) == [655_286, 655_363, 655_895]
 }

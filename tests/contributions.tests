@@ -84,7 +84,7 @@ test "goods and their tax aren't blamed for an odd weight" {
   expect rounded_shares(overtaxed) == [(1, 0.9626), (0, 0.0374)]
 }
 
-test "nor with a gross column, which gets a share only if it stands in for a gap" {
+test "a gross column shares the blame for an odd weight only if it stands in for a gap" {
   rows = parcels.map(row => row + [(row[0] + row[1]).round_to(2)])
     + [[29.8, 5.66, 15.0, gap], [gap, 5.66, 15.0, 35.46]]
   flagged = find_with_gaps(with_gaps(rows), 0.1).outliers

@@ -91,7 +91,10 @@ test "a count gives the same report as its cutoff does, and one more unflags no 
   expect flagged_rows(report).all(row => more.has(row))
 }
 
-test "the same goes for a table with gaps" (kind: Kind, seed: u32) {
+test "with gaps, a count gives the same report as its cutoff does, and one more unflags no row" (
+  kind: Kind,
+  seed: u32,
+) {
   var rng = random.new(Int(seed) + 2)
   (full, count) = (samples.of_kind(kind, seed, 30, 1 + rng.below(4)), rng.below(32))
   rows = full[..10].map(row => samples.punched(row, 0.4, edit rng)) + with_gaps(full[10..])

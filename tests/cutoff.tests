@@ -31,7 +31,7 @@ test "a long clean table raises false alarms at the rate that's asked for" {
   expect (F64(report.outliers.size) / 5000.0).is_near(rate, 3.0 * standard_error)
 }
 
-test "a very short clean table raises them at 0.7 to 3 percent, when 2.5 is asked for" {
+test "a very short clean table has 0.7 to 3 percent false alarms, when 2.5 is asked for" {
   (row_count, width, bad_share) = each((10, 2, 0.25), (12, 3, 0.4), (20, 5, 0.45))
   var alarms = 0
   for seed in 0..12_000 / row_count {
@@ -61,7 +61,7 @@ test "rows with two columns of ten have a lower cutoff, and the same rate of fal
   expect 360 <= report.alarms_from(5000) <= 640
 }
 
-test "in short tables, rows with gaps raise them at 1.5 to 3.5 percent" {
+test "in short tables, rows with gaps have 1.5 to 3.5 percent false alarms" {
   (width, kept, bad_share) = each((3, 2, 0.25), (3, 2, 0.0), (6, 1, 0.25), (6, 5, 0.1))
   var alarms = 0
   for seed in 0..400 {

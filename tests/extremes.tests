@@ -18,7 +18,7 @@ test "a plane whose coefficient would vanish is refused, and not reported with a
   expect find(values.map(value => copy [value, value * small][..]), 0.2).planes.size == 1
 }
 
-test "so is one whose coefficient would overflow, though the covariance fits" {
+test "a plane whose coefficient would overflow is refused, though the covariance fits" {
   rows = samples.correlated(1, 20, 2, 0.0)
     .map(row => copy [1e-150 * row[0], 1e-150 * row[0] + 1e-160 * row[1], 1e150 * row[1]][..])
   expect find(rows + [[0.0, 0.0, 0.0]], 0.0) fails :out_of_range

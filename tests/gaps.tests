@@ -81,7 +81,7 @@ test "a row that breaks an equation among its own columns is infinitely far, wit
   expect rounded_suspects(report.outliers[0]) == [(0, 0.5216, 79.0), (2, 1.2204, 110.0)]
 }
 
-test "and so is one that breaks an equation which comes from combining planes" {
+test "a row that breaks an equation which comes from combining planes is infinitely far" {
   bills = floats(orders).map(row => row[..3] + [row[2] + 5.0])
   good = report_on(bills, [gap, gap, 110.0, 115.0])
   expect good.distances[9].round_to(4) == 1.0217
@@ -175,7 +175,7 @@ test "too few complete rows are refused, with the column that has the most gaps"
   expect "{Problem.too_few_complete_rows(shortage)}".ends_with("column 1 has the most gaps")
 }
 
-test "other refusals come first, and number the rows as the table does" {
+test "bad input is refused before a shortage of complete rows, by the table's own row numbers" {
   var rows = with_gaps(scores_with_gaps())
   expect find_with_gaps(rows[..4], 0.5) fails :invalid_bad_share
   expect find_with_gaps(rows[..4], 0.15, :distance(-1.0)) fails :invalid_cutoff

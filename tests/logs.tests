@@ -25,7 +25,7 @@ test "a log has both of its planes, with every row on them" {
   expect report.outliers.is_empty()
 }
 
-test "a row whose elapsed time is a second out is the only one off them" {
+test "a row whose elapsed time is a second out is the only one off a log's planes" {
   var rows = steady_log()
   rows[7][3] += 1.0
   report = find(rows, 0.1)
@@ -142,7 +142,7 @@ test "a second clock that differs by more than the times' rounding gets no plane
   expect find(rows, 0.1).planes.size == 1
 }
 
-test "the two planes together name the one wrong value, whatever its size" {
+test "a log's two planes together name the one wrong value, whatever its size" {
   var rows = steady_log()
   column = each(0..4)
   rows[7][column] += each(1.0, 1e300)
@@ -186,7 +186,7 @@ test "in any log, gaps put no row off the planes or farther out" (recipe: Recipe
   }
 }
 
-test "and with its estimates, a log's row is on them and at its distance" (
+test "with its estimates, a log's row is on the planes and at its distance" (
   recipe: Recipe,
   seed: u32,
 ) {

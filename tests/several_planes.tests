@@ -56,5 +56,7 @@ test "no gaps put a far row off several equations that it obeys" (seed: u32) {
   expect stays_on_planes(seed)
 }
 
-// In these, the terms that cancel between two planes leave some rounding.
-expect [4717, 13305, 18133, 25039, 26622, 32983, 35855, 45627, 47149, 49587].all(stays_on_planes)
+test "the rounding of terms that cancel between two planes puts no far row with gaps off them" {
+  seeds = [4717, 13305, 18133, 25039, 26622, 32983, 35855, 45627, 47149, 49587]
+  expect seeds.all(stays_on_planes)
+}

@@ -39,7 +39,7 @@ test "either value of an odd pair is a suspect, the nearer first" {
     == [(1, 0.8733, 180.9457), (0, 1.0655, 160.132)]
 }
 
-test "a wild value is the only suspect, at the same distance" {
+test "a wild value is the only suspect, at the same distance whatever its size" {
   expect rounded_suspects(outlier_among(people, [181.0, each(1e30, 1e300)]))
     == [(1, 0.8733, 180.9457)]
 }

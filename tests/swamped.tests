@@ -35,7 +35,7 @@ test "fill values in the core don't make times that are hours apart pass for equ
   expect find(rows, 0.1) fails :swamped
 }
 
-test "nor do they tie a column of one value to another column" {
+test "fill values in the core don't tie a column of one value to another column" {
   var rows = samples.correlated(1, 100, 1, 0.0).map(row => row + [5.0])
   for edit row in rows[..11] { row = [1e20, 1e20] }
   expect find(rows, 0.1) fails :swamped
@@ -48,7 +48,7 @@ test "a true plane is reported, though most balances are 0 but for rounding" {
   expect equations(report, ["net", "gross"]) == ["gross = 1.2 * net"]
 }
 
-test "and though most prices are one value but for rounding, and one is a million" {
+test "a true plane is reported, though most prices agree but for rounding and one is a million" {
   var prices = List.filled_by(100, row => 0.3 * (1.0 + F64(row % 7) * F64.epsilon()))
   prices[0] = 1e6
   report = find(prices.map(price => copy [price, price + 1.0 / 3.0][..]), 0.0)

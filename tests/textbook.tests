@@ -77,7 +77,7 @@ test "a report describes a core of the nearest rows, in any small table" (kind: 
   check_report(report, rows)
 }
 
-test "and in tables at the edges of how the work is divided" {
+test "a report matches the textbook's in tables at the edges of how the work is divided" {
   (row_count, width, bad_share) = each(
     (2, 1, 0.0),       // The smallest table.
     (9, 4, 0.49),      // The smallest core for its width.
@@ -91,7 +91,7 @@ test "and in tables at the edges of how the work is divided" {
   check_report(find(rows, bad_share), rows)
 }
 
-test "and in a table whose center is 35,000 times its spread" {
+test "a report matches the textbook's in a table whose center is 35,000 times its spread" {
   var rows = List<List<F64>>.filled(18, [0.007])
   rows[17] = [0.006999147554442976]
   report = find(rows, 0.0)

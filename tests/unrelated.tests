@@ -49,7 +49,7 @@ test "a wrong start doesn't move the estimate of a due time" {
   }
 }
 
-test "nor in any log of 20 such rows" (seed: u32) {
+test "a wrong start doesn't move the estimate of a due time, in any log of 20 rows" (seed: u32) {
   var rng = random.new(seed)
   rows = List.filled_by(20, _ => Record.log.row(1.0, edit rng))
     + [[0.0, 1800000505.0, gap], [1e37, 1800000505.0, gap]]

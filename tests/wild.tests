@@ -40,7 +40,7 @@ test "no wild row within the bad share gets into the core, wherever its wild val
   expect find(rows, 0.4).core[0] >= wild_count
 }
 
-test "nor does one get in when the good rows are full of ties" (seed: u32) {
+test "no wild row gets into the core when the good rows are full of ties" (seed: u32) {
   var rng = random.new(seed)
   (width, levels, wild_count) = (1 + rng.below(5), 2 + rng.below(4), 1 + rng.below(12))
   var rows = List.filled_by(30, _ => List.filled_by(width, _ => F64(rng.below(levels))))
@@ -48,7 +48,7 @@ test "nor does one get in when the good rows are full of ties" (seed: u32) {
   expect find(rows, 0.4).core[0] >= wild_count
 }
 
-test "nor when just over half of a column is 0, but for rounding" (seed: u32) {
+test "no wild row gets into the core when just over half of a column is nearly 0" (seed: u32) {
   var rng = random.new(seed)
   (rounding, wild_count) = (F64(10).powi(-17 - rng.below(80)), 1 + rng.below(10))
   var rows = samples.correlated(seed, 40, 2 + rng.below(4), 0.7)
@@ -91,7 +91,7 @@ fn count_odd(rows: [List<F64>], wild_count: Int) -> Int {
     + rows[wild_count..].count(row => steady.any(((column, usual)) => row[column] != usual))
 }
 
-test "nor when the wild values are in a column of one value, in any kind of table" (
+test "wild values in a column of one value stay out of the core, in any kind of table" (
   kind: samples.Kind,
   seed: u32,
 ) {
@@ -114,7 +114,7 @@ test "wild rows stay out, though a column that's nearly always 0 overfills the b
   expect find(rows, 0.4).core.all(row => not wild.has(row))
 }
 
-test "and so they do when that column is nearly always 900" {
+test "wild rows stay out, though a column that's nearly always 900 overfills the bad share" {
   (rows, wild_count) = spoiled_table(:flat, 67275)
   expect count_odd(rows, wild_count) == 19
   wild = plain.wild_rows(rows, 24)
@@ -122,7 +122,7 @@ test "and so they do when that column is nearly always 900" {
 }
 
 // Under 1e15, nothing tells such a column from a yes/no one, so the good rows are all near.
-test "nor when they're in a column of zeros, beside normal ones" (seed: u32) {
+test "wild values in a column of zeros stay out of the core, beside normal columns" (seed: u32) {
   var rng = random.new(Int(seed) + 2)
   (width, wild_count) = (1 + rng.below(8), 1 + rng.below(16))
   rows = with_spoiled_constant(samples.correlated(seed, 40, width, 0.5), 0.0, wild_count, edit rng)

@@ -24,7 +24,7 @@ test "the last bit of one tax rate doesn't let a wild row into the core" {
   expect flagged_rows(report) == [11] and report.distances[11] > 1e8
 }
 
-test "nor do the last bits of a thousand" {
+test "the last bits of a thousand tax rates don't let wild rows into the core" {
   var rng = random.new(each(0..5))
   rows = List.filled_by(1000, row => {
     goods = (10.0 + 90.0 * rng.float()).round_to(2)
