@@ -348,7 +348,7 @@ spec fn calibration_of(table: ClearedTable, kept: [Int]) -> Calibration {
   Calibration {
     row_count: table.values.row_count,
     core_size: kept.size,
-    dimensions: Shape(table, kept).dimensions(),
+    dimensions: Shape(table, kept).cholesky.free_columns.size,
   }
 }
 

@@ -5,8 +5,8 @@ import ./constraint { Constraint }
 import ./flat
 import ./matrix { Matrix, block_size }
 import ./moments { Moments }
-import ./rounding
 import ./plane { Plane }
+import ./rounding
 import ./written
 
 // Everything here is in the units of `moments`.
@@ -74,7 +74,7 @@ pub fn Shape.is_comparable_to(self, other: Shape) -> Bool {
 pub fn Shape.is_tighter_than(self, other: Shape) -> Bool {
   claim if result { @is_flat() or @log_determinant() < other.log_determinant() }
   claim if @log_determinant() < other.log_determinant() {
-    result or (not @is_flat() and not @is_comparable_to(other))
+    result or (not @is_flat() and @cholesky.free_columns != other.cholesky.free_columns)
   }
 
   if @constraints.size != other.constraints.size {

@@ -201,7 +201,8 @@ test "with its estimates, a log's row is on the planes and at its distance" (
     .map(row => row.filter_map(value => value))
   core = report.core.map(row => complete.find(filled[row]) else panic("a core row is complete"))
   shape = Shape(samples.as_table(complete), core)
-  inflation = 1.0 / plain.inner_variance(F64(core.size) / F64(complete.size), shape.dimensions())
+  inflation = 1.0
+    / plain.inner_variance(F64(core.size) / F64(complete.size), shape.cholesky.free_columns.size)
   distances =
     shape.squared_distances(Matrix.of_rows(filled)).map(square => (square / inflation).sqrt())
   expect plain.are_near(report.distances, distances, 0.01)
