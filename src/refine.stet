@@ -98,6 +98,8 @@ fn refine(table: ClearedTable, guess: [F64], count: Size) -> Refined {
   loop {
     invariant is_core(rows, count, table.values.row_count)
     invariant identical(shape, Shape(table, rows))
+
+    // The history always ends with the core in hand.
     invariant identical(log_determinants.last(), some(shape.log_determinant()))
 
     squared_distances = shape.squared_distances(table.values)
